@@ -1,0 +1,21 @@
+# Notes
+
+## Open questions about the spec
+- **What if a shift would move a cue before time zero?** The whole shift is refused. Clamping
+  would change the gaps between cues, and no later shift could undo that.
+- **Do cues that only touch a period overlap it?** No. Cues, periods and a shift's range include
+  their start and not their end. So a cue must end after it starts.
+- **What about a shift that was killed before its acknowledgment?** It may have been saved, and
+  the same shift twice is a fair request, so the program can't tell a retry from a new shift. A
+  caller who retries has to say which revision the shift is meant for.
+
+## Rules that must always hold
+1. A query lists exactly the cues that overlap its period, at their times after every shift so far.
+2. A shift moves every cue that starts in its range by the same amount, and no other cue. It never
+   loses or repeats a cue, or changes its length or its text.
+3. If a change is killed, or the power or the disk fails, I find all of it or none of it.
+4. A change that was acknowledged is never lost or applied twice, even if others edit at once.
+5. A change that's refused changes nothing.
+6. Moving a long stretch rewrites few pages: those at its edges, and those where moved cues land
+   among unmoved ones.
+7. A damaged file gives me an error, and never a wrong answer.
