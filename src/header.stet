@@ -1,0 +1,67 @@
+// The header, which says which pages make up the current revision. Writing it commits a change.
+import crc
+import cursor
+import ./fields { PageRef, put_int, put_page_ref, read_int, read_page_ref }
+
+// The last digit is the version of the file's layout.
+pub const magic = "cuetree1"
+
+// A header fits in one disk sector.
+pub const header_size = 512
+const checked_size = header_size - 4
+
+pub type PageSize = Int where 512 <= it <= 4096
+pub type PageCount = Int where 0 <= it <= 0xffff_ffff
+
+// What the pager's user needs in order to find its data. The pager doesn't look inside.
+pub type Root = List<u8> where it.size <= 256
+
+pub data Header {
+  page_size: PageSize,
+  revision: Size = 0,  // the number of changes so far
+  page_count: PageCount = 0,
+  free_list: PageRef? = none,
+  root: Root,
+}
+
+pub fn Header.encode(self) -> List<u8> {
+  var out = copy magic.bytes
+  put_int(edit out, @page_size)
+  put_int(edit out, @revision)
+  put_int(edit out, @page_count)
+  put_page_ref(edit out, @free_list)
+  put_int(edit out, @root.size)
+  out.extend(@root)
+  out.grow_to(checked_size, 0)
+  out.put_le32(crc.crc32(0, out))
+  out
+}
+
+// Returns none if the bytes are torn or damaged.
+pub fn decode(bytes: [u8]) -> Header? {
+  checksum = try bytes.le32(checked_size)
+  if checksum != crc.crc32(0, bytes[..checked_size]) { return none }
+  read_fields(try bytes.strip_prefix(magic)) catch cursor.Error(_) { none }
+}
+
+fn read_fields(bytes: [u8]) -> Header? {
+  var input = cursor.new(bytes)
+  page_size = try PageSize.of(read_int(edit input))
+  revision = try Size.of(read_int(edit input))
+  page_count = try PageCount.of(read_int(edit input))
+  free_list = read_page_ref(edit input)
+  root_size = read_int(edit input)
+  root = try Root.of(copy input.bytes(root_size))
+  Header { page_size, revision, page_count, free_list, root }
+}
+
+test "a header reads back" (header: Header) {
+  expect header.encode().size == header_size
+  expect decode(header.encode()) == header
+}
+
+test "a header with a wrong byte is refused" {
+  var bytes = Header { page_size: 4096, root: [1, 2, 3] }.encode()
+  bytes[each(0..header_size)] ^= 1
+  expect decode(bytes) is none
+}
