@@ -1,0 +1,91 @@
+import cursor
+import system { FakeDisk }
+import ./fields { Damaged }
+
+with Fs, Disk, FileInfo, FileControl = FakeDisk.new()
+
+// These tests keep one word in one page, which the root points to.
+fn save(word: Str) {
+  var change = begin("file")
+  var root = List<u8>()
+  fields.put_page_ref(edit root, change.write(copy word.bytes))
+  _ = change.commit(root)
+}
+
+fn word_page(snapshot: Snapshot) -> PageRef? {
+  var input = cursor.new(snapshot.header.root)
+  if input.is_at_end() { none } else { fields.read_page_ref(edit input) }
+}
+
+fn load() -> Text {
+  snapshot = open("file")
+  page = word_page(snapshot) else return ""
+  snapshot.read(page).cut(0).0.utf8_lossy()
+}
+
+fn start_with(word: Str) {
+  create("file", 4096, [])
+  save(word)
+}
+
+fn flip_bit(at: Int) { Fs.files["file"][at] ^= 1 }
+
+test "a commit makes the next revision" {
+  start_with("one")
+  save("two")
+  expect load() == "two" and open("file").header.revision == 2
+}
+
+test "a change that isn't committed leaves no trace" {
+  start_with("one")
+  size = io.read("file").size
+  var change = begin("file")
+  _ = change.write(copy "lost".bytes)
+  _ = take change
+  expect load() == "one"
+
+  _ = begin("file")
+  expect io.read("file").size == size
+}
+
+test "an existing file is never replaced" {
+  start_with("one")
+  expect create("file", 4096, []) fails io.Error { reason: :exists, .. }
+  expect load() == "one"
+}
+
+test "either copy of the header is enough, and the next change mends the other" {
+  start_with("one")
+  flip_bit(each(HeaderCopy.all).offset + 20)
+  expect load() == "one"
+
+  _ = begin("file")
+  flip_bit(each(HeaderCopy.all).offset + 30)
+  expect load() == "one"
+}
+
+test "a damaged page is refused" {
+  start_with("one")
+  flip_bit(first_page_offset + each(0, 4095))
+  expect load() fails Damaged { .. }
+}
+
+test "someone else's file is left alone" {
+  io.save("file", "precious")
+  expect begin("file") fails Damaged { .. }
+  expect io.read("file") == "precious".bytes
+}
+
+test "a power cut leaves the last acknowledged word or the one after it" {
+  start_with("0")
+  Disk.garbles_torn_writes = true
+  Disk.power_loss_after = each(0..20)
+  var acknowledged = 0
+  for next in 1..=2 {
+    save("{next}") catch _ { break }
+    acknowledged = next
+  }
+
+  Disk.restart(each(0..10))
+  expect ["{acknowledged}", "{acknowledged + 1}"].has(load())
+}
