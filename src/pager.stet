@@ -10,6 +10,7 @@ import crc
 import io
 import ./fields { PageNumber, PageRef, damaged }
 import ./header { Header, PageCount, PageSize, Root, header_size }
+import ./links
 
 // Each copy has a disk block to itself.
 table HeaderCopy | offset: Int {
@@ -26,7 +27,14 @@ pub data InDoubt { cause: io.Error }
 pub type Snapshot { file: io.File, pub readonly header: Header }
 
 // A change in progress. Dropping it without a commit leaves the revision as it was.
-pub type Transaction { pub readonly base: Snapshot, page_count: PageCount, pages_written: Int = 0 }
+pub type Transaction {
+  pub readonly base: Snapshot,
+  page_count: PageCount,
+  unread_free_list: PageRef?,
+  reusable: List<PageNumber> = [],  // free in the base revision, and not yet written
+  released: List<PageNumber> = [],  // free only once this change is committed
+  pages_written: Int = 0,
+}
 
 // Fails if something already has that name.
 pub fn create(path: Path, page_size: PageSize, root: Root) {
@@ -74,7 +82,11 @@ pub fn begin(path: Path) -> Transaction {
 
   write_header(file, :mirror, current)
   if file.size() > size { file.resize(size) }
-  Transaction { page_count: current.page_count, base: Snapshot { file, header: current } }
+  Transaction {
+    page_count: current.page_count,
+    unread_free_list: current.free_list,
+    base: Snapshot { file, header: current },
+  }
 }
 
 fn no_header() -> fields.Damaged {
@@ -110,6 +122,23 @@ pub fn Snapshot.read(self, page: PageRef) -> List<u8> {
   bytes
 }
 
+// The free list is a chain of pages that hold page numbers.
+pub data FreeListPage { free: List<PageNumber>, next: PageRef? }
+
+const page_number_size = 4
+
+pub fn Snapshot.read_free_list(self, page: PageRef) -> FreeListPage {
+  link = links.decode(@read(page))
+  var free = List<PageNumber>()
+  for at in 0..link.payload.size by page_number_size {
+    some(number) = link.payload.le32(at) else fail damaged("the free list is malformed")
+    if not (1 <= number <= @header.page_count) { fail damaged("a free page isn't in the file") }
+    free.push(number)
+  }
+
+  FreeListPage { free, next: link.next }
+}
+
 pub fn Transaction.page_size(self) -> PageSize { @base.header.page_size }
 
 // Writes a new page, which can be read back through `base` at once.
@@ -127,20 +156,52 @@ fn Transaction.write_to(edit self, number: PageNumber, take contents: List<u8>) 
   PageRef { number, checksum: crc.crc32(0, contents) }
 }
 
+// Says that the next revision doesn't use this page. It can still be read until the commit.
+pub fn Transaction.release(edit self, page: PageRef) { @released.push(page.number) }
+
 fn Transaction.allocate(edit self) -> PageNumber {
+  while @reusable.is_empty() {
+    page = @unread_free_list else break
+    FreeListPage { free, next } = @base.read_free_list(page)
+    (@reusable, @unread_free_list) = (free, next)
+    @release(page)
+  }
+
+  if @reusable.pop() is some(number) { return number }
   number = PageNumber.of(@page_count + 1) else fail @base.file.error(:too_large)
   @page_count = number
   number
+}
+
+// Puts the pages that are left over in front of the part of the free list that wasn't read.
+fn Transaction.write_free_list(edit self) -> PageRef? {
+  per_page = links.capacity(@page_size()) / page_number_size
+
+  // Taking a page for the list changes what it has to hold, so take them all first.
+  var holders = List<PageNumber>()
+  while holders.size * per_page < @reusable.size + @released.size { holders.push(@allocate()) }
+
+  // Only the first page is partly full, and the next change rewrites that one.
+  var free = @reusable + @released, head = @unread_free_list
+  for holder in holders {
+    var payload = List<u8>()
+    for number in free.split_off(max(free.size - per_page, 0)) { payload.put_le32(u32(number)) }
+    head = @write_to(holder, links.encode(head, payload))
+  }
+
+  head
 }
 
 pub data Receipt { revision: Size, pages_written: Int }
 
 // Makes `root` the next revision. Once this returns, the change survives a power cut.
 pub fn Transaction.commit(take self, root: Root) -> Receipt {
+  free_list = @write_free_list()
   next = Header {
     ..@base.header,
     revision: @base.header.revision + 1,
     page_count: @page_count,
+    free_list,
     root,
   }
 

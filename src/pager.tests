@@ -7,6 +7,7 @@ with Fs, Disk, FileInfo, FileControl = FakeDisk.new()
 // These tests keep one word in one page, which the root points to.
 fn save(word: Str) {
   var change = begin("file")
+  if word_page(change.base) is some(page) { change.release(page) }
   var root = List<u8>()
   fields.put_page_ref(edit root, change.write(copy word.bytes))
   _ = change.commit(root)
@@ -79,13 +80,57 @@ test "someone else's file is left alone" {
 test "a power cut leaves the last acknowledged word or the one after it" {
   start_with("0")
   Disk.garbles_torn_writes = true
-  Disk.power_loss_after = each(0..20)
+  Disk.power_loss_after = each(0..30)
   var acknowledged = 0
-  for next in 1..=2 {
+  for next in 1..=3 {
     save("{next}") catch _ { break }
     acknowledged = next
   }
 
   Disk.restart(each(0..10))
   expect ["{acknowledged}", "{acknowledged + 1}"].has(load())
+}
+
+test "pages are reused, so the file stops growing" {
+  start_with("0")
+  for round in 0..50 { save("{round}") }
+  expect open("file").header.page_count <= 4
+}
+
+test "a released page isn't reused before the commit" {
+  start_with("one")
+  var change = begin("file")
+  change.release(word_page(change.base) else panic("a word was saved"))
+  for _ in 0..5 { _ = change.write(copy "lost".bytes) }
+  _ = take change
+  expect load() == "one"
+}
+
+// A page of the list holds 124 numbers here.
+test "a long free list gives back every page once" {
+  create("file", 512, [])
+  count = each(123, 124, 125, 248, 249, 400)
+  var change = begin("file")
+  for _ in 0..count { change.release(change.write([])) }
+  _ = change.commit([])
+
+  change = begin("file")
+  var numbers = List<Int>()
+  for _ in 0..count { numbers.push(change.write([]).number) }
+  expect numbers.sorted() == List.filled_by(count, index => index + 1)
+}
+
+test "a change that builds on a failed sync loses nothing in a power cut" {
+  start_with("0")
+  save("1")
+  Disk.syncs_before_failure = each(0..3)
+  expect save("2") fails _
+  Disk.syncs_before_failure = none
+
+  Disk.garbles_torn_writes = true
+  Disk.power_loss_after = each(0..12)
+  var possible: List<Text> = ["3"]
+  save("3") catch _ { possible = ["1", "2", "3"] }
+  Disk.restart(each(0..10))
+  expect possible.has(load())
 }
