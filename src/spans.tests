@@ -1,0 +1,31 @@
+// Cue 1 is shown from 10 to 90, and cue 2 from 20 to 30.
+fn two_cues() -> Span {
+  of_cue(1, Period { start: 10, end: 90 }).followed_by(of_cue(2, Period { start: 20, end: 30 }))
+    else panic("they're in order")
+}
+
+fn share(start: Time, end: Time, id: CueId? = none) -> Share {
+  Selection { starts: Period { start, end }, id }.share_of(two_cues())
+}
+
+test "a span lasts as long as its longest cue" {
+  expect Filter.overlapping(Period { start: 89, end: 95 }).may_match(two_cues())
+  expect not Filter.overlapping(Period { start: 90, end: 95 }).may_match(two_cues())
+  expect not Filter.overlapping(Period { start: 0, end: 10 }).may_match(two_cues())
+}
+
+test "spans out of order can't be joined" { expect two_cues().followed_by(two_cues()) is none }
+
+test "a selection goes by starts, and leaves out its own end" {
+  expect share(10, 21) == :all
+  expect share(10, 20) == :unknown and share(11, 21) == :unknown
+  expect share(0, 10) == :nothing and share(21, 100) == :nothing
+  expect share(10, 21, 2) == :unknown and share(10, 21, 3) == :nothing
+}
+
+test "a span can be shifted as far as the ends of time" {
+  expect two_cues().shifted(-10)?.last_end == 80
+  expect two_cues().shifted(-11) is none
+  expect two_cues().shifted(times.max_time - 90)?.last_end == times.max_time
+  expect two_cues().shifted(times.max_time - 89) is none
+}
