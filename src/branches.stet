@@ -1,0 +1,36 @@
+// Going from a branch to the pieces in its page, and back.
+import ./fields { damaged }
+import ./pager { Snapshot, Transaction }
+import ./pieces { Branch, Piece }
+
+// The pieces in a branch's page, with its pending shift pushed down to them. This is the only way
+// that the tree is read, so no caller ever sees a stale time.
+pub fn children(snapshot: Snapshot, branch: Branch) -> List<Piece> {
+  pushed_down(pieces.decode(snapshot.read(branch.page)), branch)
+    else fail damaged("page {branch.page.number} doesn't match its branch")
+}
+
+// It's none unless the pieces are just what the branch says.
+fn pushed_down(take stored: List<Piece>, branch: Branch) -> List<Piece>? {
+  var shifted = List<Piece>()
+  for piece in take stored {
+    if piece.height() != branch.height - 1 { return none }
+    shifted.push(try piece.shifted(branch.pending_shift))
+  }
+
+  if pieces.span_of(shifted) != branch.span { return none }
+  shifted
+}
+
+// Trades a branch for its children, which the caller has to put back in the tree.
+pub fn take_apart(edit change: Transaction, branch: Branch) -> List<Piece> {
+  change.release(branch.page)
+  children(change.base, branch)
+}
+
+// Writes one or more pieces of the same height to a new page.
+pub fn put_together(edit change: Transaction, contents: [Piece]) -> Branch {
+  span = pieces.span_of(contents) else panic("a page's pieces must be in order")
+  page = change.write(pieces.encode(contents))
+  Branch { page, height: contents[0].height() + 1, pending_shift: 0, span }
+}
