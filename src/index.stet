@@ -1,0 +1,81 @@
+// The storage engine's interface: a file of cues that can be changed and queried.
+import ./fields { damaged, int_size }
+import ./header { PageSize, Root }
+import ./pager { Receipt, Transaction }
+import ./pieces { Cue }
+import ./spans { CueId }
+import ./texts
+import ./times { Period }
+import ./tree { Tree }
+
+pub data NewCue { period: Period, text: Text }
+pub data FoundCue { id: CueId, period: Period, text: Text }
+
+// The part of the header that belongs to the index. An id is never given out twice.
+data Contents { next_id: CueId = 1, tree: Tree = Tree {} }
+
+fn Contents.encode(self) -> Root {
+  var out = List<u8>()
+  fields.put_int(edit out, @next_id)
+  out + pieces.encode(if @tree.root is some(root) { [:branch(root)] } else { [] })
+}
+
+fn decode_contents(root: Root) -> Contents {
+  if root.le64(0) is some(number) and CueId.of(number) is some(next_id) {
+    top = pieces.decode(root[int_size..])
+    if top.is_empty() { return Contents { next_id } }
+    if top is [:branch(branch)] { return Contents { next_id, tree: Tree { root: branch } } }
+  }
+
+  fail damaged("its header is malformed")
+}
+
+// Tests use smaller pages, so that a few cues make a tall tree.
+pub fn create(path: Path, page_size: PageSize = 4096) {
+  pager.create(path, page_size, Contents {}.encode())
+}
+
+// Returns the cues that overlap a period, by start and then by id.
+pub fn query(path: Path, period: Period) -> List<FoundCue> {
+  snapshot = pager.open(path)
+  var cues = decode_contents(snapshot.header.root).tree.search(snapshot, :overlapping(period))
+  cues.sort_by(cue => (cue.period.start, cue.id))
+  var found = List<FoundCue>()
+  for cue in take cues {
+    found.push(FoundCue { id: cue.id, period: cue.period, text: cue.text.load(snapshot) })
+  }
+
+  found
+}
+
+pub type Request = add(List<NewCue>)
+
+// Added cues get consecutive ids, in the order that they were given.
+pub type Effect = added(first_id: CueId, count: Size)
+
+pub data Acknowledgment { effect: Effect, receipt: Receipt }
+
+// Makes all of a change or none of it. Once this returns, the change survives a power cut.
+pub fn apply(path: Path, take request: Request) -> Acknowledgment {
+  var change = pager.begin(path)
+  var contents = decode_contents(change.base.header.root)
+  effect = match take request {
+    :add(cues) => contents.add(edit change, cues)
+  }
+
+  Acknowledgment { effect, receipt: change.commit(contents.encode()) }
+}
+
+fn Contents.add(edit self, edit change: Transaction, take cues: List<NewCue>) -> Effect {
+  effect = Effect.added(@next_id, cues.size)
+  max_in_leaf = pieces.max_text_in_leaf(change.page_size())
+  var stored = List<Cue>()
+  for cue in take cues {
+    text = texts.store(edit change, take cue.text, max_in_leaf)
+    stored.push(Cue { id: @next_id, period: cue.period, text })
+    @next_id += 1
+  }
+
+  @tree.add(edit change, stored)
+  effect
+}

@@ -1,0 +1,81 @@
+// The interval tree: a B+ tree of cues in order of their starts.
+//
+// A change takes apart as few branches as it can, rearranges the resulting run of pieces, and hands
+// it to the builder. A run is a list of pieces in order, whose heights may differ.
+import ./branches
+import ./builder
+import ./pager { Snapshot, Transaction }
+import ./pieces { Branch, Cue, Piece }
+import ./spans { Filter }
+
+// The root is none if there are no cues.
+pub data Tree { root: Branch? = none }
+
+pub fn Tree.count(self) -> Size { @root?.span.count else 0 }
+
+// Returns the cues that match, in order of their starts.
+pub fn Tree.search(self, snapshot: Snapshot, filter: Filter) -> List<Cue> {
+  var found = List<Cue>()
+  if @root is some(root) { search_in(snapshot, :branch(root), filter, edit found) }
+  found
+}
+
+fn search_in(snapshot: Snapshot, take piece: Piece, filter: Filter, edit found: List<Cue>) {
+  if not filter.may_match(piece.span()) { return }
+  match take piece {
+    :cue(cue) => found.push(cue)
+    :branch(branch) => for child in take branches.children(snapshot, branch) {
+      search_in(snapshot, child, filter, edit found)
+    }
+  }
+}
+
+pub fn Tree.add(edit self, edit change: Transaction, take cues: List<Cue>) {
+  cues.sort_by_int(cue => cue.period.start)
+  var added = List<Piece>()
+  for cue in take cues { added.push(:cue(cue)) }
+  existing = @take_apart(edit change)
+  merged = merge(edit change, existing, added)
+  @root = builder.build(edit change, merged)
+}
+
+fn Tree.take_apart(self, edit change: Transaction) -> List<Piece> {
+  root = @root else return []
+  branches.take_apart(edit change, root)
+}
+
+// Merges two runs. A branch is taken apart only if the other run has a start strictly inside it, so
+// a stretch that lands in a gap stays whole, however far it has come.
+fn merge(edit change: Transaction, take left: List<Piece>, take right: List<Piece>) -> List<Piece> {
+  // From here on, each run's next piece is its last.
+  left.reverse()
+  right.reverse()
+  var merged = List<Piece>()
+  while left.last()?.span() is some(a) and right.last()?.span() is some(b) {
+    if a.precedes(b) {
+      merged.push(pop_next(edit left))
+    } else if b.precedes(a) {
+      merged.push(pop_next(edit right))
+    } else if a.first_start <= b.first_start {
+      expand_next(edit change, edit left)
+    } else {
+      expand_next(edit change, edit right)
+    }
+  }
+
+  while left.pop() is some(piece) { merged.push(piece) }
+  while right.pop() is some(piece) { merged.push(piece) }
+  merged
+}
+
+fn pop_next(edit reversed_run: List<Piece>) -> Piece {
+  reversed_run.pop() else panic("the run has a next piece")
+}
+
+// Replaces the next piece by its children.
+fn expand_next(edit change: Transaction, edit reversed_run: List<Piece>) {
+  :branch(branch) = pop_next(edit reversed_run) else panic("only a branch has to be divided")
+  var children = branches.take_apart(edit change, branch)
+  children.reverse()
+  reversed_run.append(children)
+}
