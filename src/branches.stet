@@ -12,12 +12,8 @@ pub fn children(snapshot: Snapshot, branch: Branch) -> List<Piece> {
 
 // It's none unless the pieces are just what the branch says.
 fn pushed_down(take stored: List<Piece>, branch: Branch) -> List<Piece>? {
-  var shifted = List<Piece>()
-  for piece in take stored {
-    if piece.height() != branch.height - 1 { return none }
-    shifted.push(try piece.shifted(branch.pending_shift))
-  }
-
+  if stored.any(piece => piece.height() != branch.height - 1) { return none }
+  shifted = try pieces.all_shifted(stored, branch.pending_shift)
   if pieces.span_of(shifted) != branch.span { return none }
   shifted
 }

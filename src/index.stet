@@ -5,7 +5,7 @@ import ./pager { Receipt, Transaction }
 import ./pieces { Cue }
 import ./spans { CueId }
 import ./texts
-import ./times { Period }
+import ./times { Offset, Period }
 import ./tree { Tree }
 
 pub data NewCue { period: Period, text: Text }
@@ -48,10 +48,10 @@ pub fn query(path: Path, period: Period) -> List<FoundCue> {
   found
 }
 
-pub type Request = add(List<NewCue>)
+pub type Request = add(List<NewCue>) | shift(starts: Period, offset: Offset)
 
 // Added cues get consecutive ids, in the order that they were given.
-pub type Effect = added(first_id: CueId, count: Size)
+pub type Effect = added(first_id: CueId, count: Size) | moved(count: Int)
 
 pub data Acknowledgment { effect: Effect, receipt: Receipt }
 
@@ -59,8 +59,9 @@ pub data Acknowledgment { effect: Effect, receipt: Receipt }
 pub fn apply(path: Path, take request: Request) -> Acknowledgment {
   var change = pager.begin(path)
   var contents = decode_contents(change.base.header.root)
-  effect = match take request {
+  effect: Effect = match take request {
     :add(cues) => contents.add(edit change, cues)
+    :shift(starts, offset) => :moved(contents.tree.shift(edit change, starts, offset))
   }
 
   Acknowledgment { effect, receipt: change.commit(contents.encode()) }

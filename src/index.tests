@@ -1,5 +1,6 @@
 import random
 import system { FakeDisk }
+import ./tree { OutOfTime }
 
 with Fs, Disk, FileInfo, FileControl = FakeDisk.new()
 
@@ -16,6 +17,22 @@ fn Model.add(edit self, cues: List<NewCue>) {
   for cue in cues {
     @cues.push(FoundCue { id: @next_id, period: cue.period, text: cue.text })
     @next_id += 1
+  }
+}
+
+fn Model.shift(edit self, start: Int, end: Int, offset: Int) {
+  request = Request.shift(Period { start, end }, offset)
+  selected = @cues.filter(cue => start <= cue.period.start < end)
+  if selected.any(cue => cue.period.start + offset < 0) {
+    expect apply("film", request) fails OutOfTime {}
+    return
+  }
+
+  expect apply("film", request).effect == :moved(selected.size)
+  for edit cue in @cues {
+    if start <= cue.period.start < end {
+      cue.period = Period { start: cue.period.start + offset, end: cue.period.end + offset }
+    }
   }
 }
 
@@ -41,6 +58,7 @@ fn random_cues(edit rng: random.Rng, count: Size, film_length: Int) -> List<NewC
 type Step =
   | add(start: u8, length: u8)
   | add_many(count: u8, seed: u8)
+  | shift(start: u8, length: u8, offset: i8)
   | query(start: u8, length: u8)
 
 fn Model.take_step(edit self, step: Step) {
@@ -52,6 +70,7 @@ fn Model.take_step(edit self, step: Step) {
       var rng = random.new(seed)
       @add(random_cues(edit rng, count / 4, 256))
     }
+    :shift(start, length, offset) => @shift(start, Int(start) + length + 1, offset)
     :query(start, length) => @query(start, Int(start) + length + 1)
   }
 }
@@ -69,11 +88,56 @@ test "a tall tree agrees with a plain list through a long run of changes" {
   film_length = each(8, 300, 100_000)
   var model = new_model(), rng = random.new(each(1, 2))
   model.add(random_cues(edit rng, 600, film_length))
-  for _ in 0..150 {
-    model.add(random_cues(edit rng, rng.below(4), film_length))
+  for _ in 0..300 {
     start = rng.below(film_length)
-    model.query(start, start + 1 + rng.below(film_length / 8))
+    end = start + 1 + rng.below(film_length)
+    match rng.below(3) {
+      0 => model.add(random_cues(edit rng, rng.below(4), film_length))
+      1 => model.shift(start, end, rng.below(5) - 2)
+      else => model.shift(start, end, rng.below(film_length) - start - 1)
+    }
+
+    from = rng.below(film_length)
+    model.query(from, from + 1 + rng.below(film_length / 8))
   }
 
   model.query(0, times.max_time)
+}
+
+// 5,000 cues, one every 10 ms, in over 500 pages on five levels.
+fn create_long_film() {
+  var model = new_model()
+  model.add(List.filled_by(5000, i => {
+    NewCue {
+      period: Period { start: 100_000 + i * 10, end: 100_008 + i * 10 },
+      text: "x".repeat(20),
+    }
+  }))
+}
+
+fn pages_to_shift(start: Int, end: Int, offset: Int) -> Int {
+  apply("film", :shift(Period { start, end }, offset)).receipt.pages_written
+}
+
+test "moving thousands of cues writes only the pages at the edges" {
+  create_long_film()
+  expect pages_to_shift(0, times.max_time, 1) == 2  // The root, and the free list.
+  expect pages_to_shift(105_000, 145_000, 3) <= 15  // They stay between their neighbors.
+  expect pages_to_shift(105_000, 145_000, each(-100_000, 100_000)) <= 25  // They pass others.
+}
+
+test "where a stretch lands among other cues, only that part is rewritten" {
+  create_long_film()
+
+  // The first 100 of these 2,500 land between unmoved ones, which makes 20 leaves.
+  expect pages_to_shift(125_000, 150_000, -1005) <= 45
+}
+
+test "a query reads only the pages on its way, and writes none" {
+  create_long_film()
+  _ = pages_to_shift(105_000, 145_000, 3)
+  (reads, changes) = (Disk.read_at.calls.size, Disk.changes_tried)
+  expect query("film", Period { start: 120_000, end: 120_030 }).size == 4
+  expect 0 < Disk.read_at.calls.size - reads <= 10
+  expect Disk.changes_tried == changes
 }

@@ -1,11 +1,15 @@
 // Cues as people type and read them: one to a line, with tabs between the fields.
 import ./index { FoundCue }
-import ./times { Period, Time }
+import ./times { Offset, Period, Time }
 
 pub data BadInput { problem: Text }
 
 pub fn read_time(text: Str) -> Time {
   times.parse_time(text) else fail BadInput { problem: "\"{text}\" isn't a time like 1:02:03.456" }
+}
+
+pub fn read_offset(text: Str) -> Offset {
+  times.parse_offset(text) else fail BadInput { problem: "\"{text}\" isn't an offset like -2.5" }
 }
 
 // The word "end" stands for the last time that there is.

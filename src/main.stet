@@ -7,6 +7,7 @@ import ./index { Acknowledgment, NewCue, Request }
 import ./lines { BadInput }
 import ./pager { InDoubt }
 import ./times
+import ./tree { OutOfTime }
 
 // Keeps subtitle cues in a file. A time is [[HOURS:]MINUTES:]SECONDS[.FRACTION]. A period includes
 // its start but not its end, which may be the word "end".
@@ -15,11 +16,13 @@ data Options { file: cli.File, command: Command }
 type Command =
   | init                                            // make an empty index
   | add(start: Text, end: Text, text: cli.AnyText)  // add a cue
+  | shift(from: Text, to: Text, offset: Text)       // move the cues that start in a period
   | query(from: Text, to: Text)                     // list the cues that overlap a period
 
 Options is cli.Cli { file as "FILE", command as "COMMAND" }
 
 table Exit       | code: u8 {
+  refused        | 1
   bad_input      | 2
   file_trouble   | 3
   // This is the only failure after which the index may have changed.
@@ -34,6 +37,9 @@ fn run(path: Path, command: Command) {
     :init => index.create(path)
     :add(start, end, text) => {
       change(path, :add([NewCue { period: lines.read_period(start, end), text: as_typed(text) }]))
+    }
+    :shift(from, to, offset) => {
+      change(path, :shift(lines.read_period(from, to), lines.read_offset(offset)))
     }
     :query(from, to) => query(path, lines.read_period(from, to))
   }
@@ -66,6 +72,7 @@ fn describe(effect: index.Effect) -> Text {
     :added(_, 0) => "added 0 cues"
     :added(id, 1) => "added cue {id}"
     :added(id, count) => "added cues {id} to {id + count - 1}"
+    :moved(count) => "moved {count.with_noun("cue", "cues")}"
   }
 }
 
@@ -77,6 +84,7 @@ fn main() -> u8 {
   options = cli.read<Options>("cuetree") catch e { return cli.report(e) }
   run(options.file.path(), options.command) catch failure {
     return match failure {
+      OutOfTime(_) => report(:refused, "a cue would move before zero, or past the last time")
       BadInput(e) => report(:bad_input, e.problem)
       io.Error(e) => report(:file_trouble, e.unquoted())
       Damaged(e) => report(:file_trouble, "{options.file.text()} is damaged: {e.problem}")

@@ -64,3 +64,33 @@ test "a change that can't be acknowledged exits with 4" with scenarios {
     expect process.stderr().starts_with("cuetree: saved revision 1, but")
   })
 }
+
+// Three cues, from 10 to 12, from 20 to 22 and from 30 to 32.
+fn with_three_cues(scene: fn()) {
+  with_empty_film(() => {
+    for cue in ["10 12 a", "20 22 b", "30 32 c"] { _ = output_of("film add {cue}") }
+    scene()
+  })
+}
+
+test "a shifted cue can pass one, and land on another" with scenarios {
+  with_three_cues(() => {
+    expect output_of("film shift 10 20 +20.5") == "revision 4: moved 1 cue, wrote 2 pages\n"
+    expect output_of("film query 0 20") == ""
+    expect output_of("film query 31 32")
+      == "3\t00:00:30.000\t00:00:32.000\tc\n1\t00:00:30.500\t00:00:32.500\ta\n"
+
+    expect output_of("film shift 30 end -0:30") == "revision 5: moved 2 cues, wrote 2 pages\n"
+    expect output_of("film query 2 21")
+      == "1\t00:00:00.500\t00:00:02.500\ta\n2\t00:00:20.000\t00:00:22.000\tb\n"
+  })
+}
+
+test "a shift that would move any cue out of time moves none" with scenarios {
+  with_three_cues(() => {
+    before = output_of("film query 0 end")
+    expect run_command("film shift 0 end {each("-10.001", "999999999999968.001")}")
+      == failure(1, "a cue would move before zero, or past the last time")
+    expect output_of("film query 0 end") == before
+  })
+}

@@ -42,6 +42,12 @@ pub fn Piece.shifted(take self, offset: Offset) -> Piece? {
   }
 }
 
+pub fn all_shifted(take pieces: List<Piece>, offset: Offset) -> List<Piece>? {
+  var shifted = List<Piece>()
+  for piece in take pieces { shifted.push(try piece.shifted(offset)) }
+  shifted
+}
+
 // It's none if there are no pieces, or they're out of order.
 pub fn span_of(pieces: [Piece]) -> Span? {
   var span = (try pieces.first()).span()

@@ -6,7 +6,8 @@ import ./branches
 import ./builder
 import ./pager { Snapshot, Transaction }
 import ./pieces { Branch, Cue, Piece }
-import ./spans { Filter }
+import ./spans { Filter, Selection }
+import ./times { Offset, Period }
 
 // The root is none if there are no cues.
 pub data Tree { root: Branch? = none }
@@ -39,9 +40,40 @@ pub fn Tree.add(edit self, edit change: Transaction, take cues: List<Cue>) {
   @root = builder.build(edit change, merged)
 }
 
+// A shift would have moved a cue before zero, or past the last time.
+pub data OutOfTime {}
+
+// Moves the cues that start in a range, and returns how many there were.
+pub fn Tree.shift(edit self, edit change: Transaction, starts: Period, offset: Offset) -> Int {
+  whole = @take_apart(edit change)
+  Cut { selected, rest } = cut(edit change, whole, Selection { starts })
+  count = selected.sum(piece => piece.span().count)
+  moved = pieces.all_shifted(selected, offset) else fail OutOfTime {}
+  merged = merge(edit change, rest, moved)
+  @root = builder.build(edit change, merged)
+  count
+}
+
 fn Tree.take_apart(self, edit change: Transaction) -> List<Piece> {
   root = @root else return []
   branches.take_apart(edit change, root)
+}
+
+data Cut { selected: List<Piece>, rest: List<Piece> }
+
+// Divides a run in two. Only the branches that straddle an edge of the selection are taken apart.
+fn cut(edit change: Transaction, take run: List<Piece>, selection: Selection) -> Cut {
+  run.reverse()
+  var selected = List<Piece>(), rest = List<Piece>()
+  while run.last()?.span() is some(span) {
+    match selection.share_of(span) {
+      :all => selected.push(pop_next(edit run))
+      :nothing => rest.push(pop_next(edit run))
+      :unknown => expand_next(edit change, edit run)
+    }
+  }
+
+  Cut { selected, rest }
 }
 
 // Merges two runs. A branch is taken apart only if the other run has a start strictly inside it, so
