@@ -48,10 +48,10 @@ pub fn query(path: Path, period: Period) -> List<FoundCue> {
   found
 }
 
-pub type Request = add(List<NewCue>) | shift(starts: Period, offset: Offset)
+pub type Request = add(List<NewCue>) | remove(CueId) | shift(starts: Period, offset: Offset)
 
 // Added cues get consecutive ids, in the order that they were given.
-pub type Effect = added(first_id: CueId, count: Size) | moved(count: Int)
+pub type Effect = added(first_id: CueId, count: Size) | removed(CueId) | moved(count: Int)
 
 pub data Acknowledgment { effect: Effect, receipt: Receipt }
 
@@ -61,6 +61,10 @@ pub fn apply(path: Path, take request: Request) -> Acknowledgment {
   var contents = decode_contents(change.base.header.root)
   effect: Effect = match take request {
     :add(cues) => contents.add(edit change, cues)
+    :remove(id) => {
+      contents.tree.remove(edit change, id)
+      :removed(id)
+    }
     :shift(starts, offset) => :moved(contents.tree.shift(edit change, starts, offset))
   }
 

@@ -1,6 +1,6 @@
 import random
 import system { FakeDisk }
-import ./tree { OutOfTime }
+import ./tree { NoSuchCue, OutOfTime }
 
 with Fs, Disk, FileInfo, FileControl = FakeDisk.new()
 
@@ -17,6 +17,15 @@ fn Model.add(edit self, cues: List<NewCue>) {
   for cue in cues {
     @cues.push(FoundCue { id: @next_id, period: cue.period, text: cue.text })
     @next_id += 1
+  }
+}
+
+fn Model.remove(edit self, id: Int) {
+  if @cues.any(cue => cue.id == id) {
+    expect apply("film", :remove(id)).effect == :removed(id)
+    @cues.retain(cue => cue.id != id)
+  } else {
+    expect apply("film", :remove(id)) fails NoSuchCue { .. }
   }
 }
 
@@ -58,6 +67,7 @@ fn random_cues(edit rng: random.Rng, count: Size, film_length: Int) -> List<NewC
 type Step =
   | add(start: u8, length: u8)
   | add_many(count: u8, seed: u8)
+  | remove(id: u8)
   | shift(start: u8, length: u8, offset: i8)
   | query(start: u8, length: u8)
 
@@ -70,6 +80,7 @@ fn Model.take_step(edit self, step: Step) {
       var rng = random.new(seed)
       @add(random_cues(edit rng, count / 4, 256))
     }
+    :remove(id) => @remove(Int(id) + 1)
     :shift(start, length, offset) => @shift(start, Int(start) + length + 1, offset)
     :query(start, length) => @query(start, Int(start) + length + 1)
   }
@@ -91,9 +102,10 @@ test "a tall tree agrees with a plain list through a long run of changes" {
   for _ in 0..300 {
     start = rng.below(film_length)
     end = start + 1 + rng.below(film_length)
-    match rng.below(3) {
+    match rng.below(4) {
       0 => model.add(random_cues(edit rng, rng.below(4), film_length))
       1 => model.shift(start, end, rng.below(5) - 2)
+      2 => model.remove(1 + rng.below(model.next_id))
       else => model.shift(start, end, rng.below(film_length) - start - 1)
     }
 
@@ -101,6 +113,25 @@ test "a tall tree agrees with a plain list through a long run of changes" {
     model.query(from, from + 1 + rng.below(film_length / 8))
   }
 
+  model.query(0, times.max_time)
+}
+
+test "a tall tree can be emptied in any order, and filled again" {
+  var model = new_model(), rng = random.new(3)
+  model.add(random_cues(edit rng, 300, 1000))
+  var ids = model.cues.sorted_by(cue => cue.period.start).map(cue => cue.id)
+  match each(0..3) {
+    0 => {}
+    1 => ids.reverse()
+    else => rng.shuffle(edit ids)
+  }
+
+  for id in ids {
+    model.remove(id)
+    model.query(0, times.max_time)
+  }
+
+  model.add(random_cues(edit rng, 300, 1000))
   model.query(0, times.max_time)
 }
 

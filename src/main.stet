@@ -6,8 +6,9 @@ import ./fields { Damaged }
 import ./index { Acknowledgment, NewCue, Request }
 import ./lines { BadInput }
 import ./pager { InDoubt }
+import ./spans { CueId }
 import ./times
-import ./tree { OutOfTime }
+import ./tree { NoSuchCue, OutOfTime }
 
 // Keeps subtitle cues in a file. A time is [[HOURS:]MINUTES:]SECONDS[.FRACTION]. A period includes
 // its start but not its end, which may be the word "end".
@@ -16,6 +17,7 @@ data Options { file: cli.File, command: Command }
 type Command =
   | init                                            // make an empty index
   | add(start: Text, end: Text, text: cli.AnyText)  // add a cue
+  | remove(id: CueId)                               // remove a cue
   | shift(from: Text, to: Text, offset: Text)       // move the cues that start in a period
   | query(from: Text, to: Text)                     // list the cues that overlap a period
 
@@ -38,6 +40,7 @@ fn run(path: Path, command: Command) {
     :add(start, end, text) => {
       change(path, :add([NewCue { period: lines.read_period(start, end), text: as_typed(text) }]))
     }
+    :remove(id) => change(path, :remove(id))
     :shift(from, to, offset) => {
       change(path, :shift(lines.read_period(from, to), lines.read_offset(offset)))
     }
@@ -72,6 +75,7 @@ fn describe(effect: index.Effect) -> Text {
     :added(_, 0) => "added 0 cues"
     :added(id, 1) => "added cue {id}"
     :added(id, count) => "added cues {id} to {id + count - 1}"
+    :removed(id) => "removed cue {id}"
     :moved(count) => "moved {count.with_noun("cue", "cues")}"
   }
 }
@@ -84,6 +88,7 @@ fn main() -> u8 {
   options = cli.read<Options>("cuetree") catch e { return cli.report(e) }
   run(options.file.path(), options.command) catch failure {
     return match failure {
+      NoSuchCue(e) => report(:refused, "there's no cue {e.id}")
       OutOfTime(_) => report(:refused, "a cue would move before zero, or past the last time")
       BadInput(e) => report(:bad_input, e.problem)
       io.Error(e) => report(:file_trouble, e.unquoted())

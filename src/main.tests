@@ -94,3 +94,14 @@ test "a shift that would move any cue out of time moves none" with scenarios {
     expect output_of("film query 0 end") == before
   })
 }
+
+test "a cue keeps its id through a shift, and the id isn't given out again" with scenarios {
+  with_three_cues(() => {
+    _ = output_of("film shift 30 end -25")
+    expect output_of("film remove 3") == "revision 5: removed cue 3, wrote 2 pages\n"
+    expect output_of("film query 0 10") == ""
+    expect run_command("film remove 3") == failure(1, "there's no cue 3")
+    expect run_command("film remove 0").exit_code == 2
+    expect output_of("film add 1 2 d").contains("added cue 4")
+  })
+}

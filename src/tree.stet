@@ -6,7 +6,7 @@ import ./branches
 import ./builder
 import ./pager { Snapshot, Transaction }
 import ./pieces { Branch, Cue, Piece }
-import ./spans { Filter, Selection }
+import ./spans { CueId, Filter, Selection }
 import ./times { Offset, Period }
 
 // The root is none if there are no cues.
@@ -38,6 +38,20 @@ pub fn Tree.add(edit self, edit change: Transaction, take cues: List<Cue>) {
   existing = @take_apart(edit change)
   merged = merge(edit change, existing, added)
   @root = builder.build(edit change, merged)
+}
+
+pub data NoSuchCue { id: CueId }
+
+pub fn Tree.remove(edit self, edit change: Transaction, id: CueId) {
+  // Ids aren't in order, so a search may try many branches. Knowing the start spares the cut from
+  // rewriting them all.
+  [cue] = @search(change.base, :with_id(id)) else fail NoSuchCue { id }
+  starts = Period { start: cue.period.start, end: cue.period.start + 1 }
+  whole = @take_apart(edit change)
+  Cut { selected, rest } = cut(edit change, whole, Selection { starts, id })
+  if selected != [:cue(cue)] { panic("the cut must find just the cue that the search did") }
+  for page in cue.text.pages(change.base) { change.release(page) }
+  @root = builder.build(edit change, rest)
 }
 
 // A shift would have moved a cue before zero, or past the last time.
