@@ -1,7 +1,8 @@
 // The storage engine's interface: a file of cues that can be changed and queried.
+import ./audit
 import ./fields { damaged, int_size }
 import ./header { PageSize, Root }
-import ./pager { Receipt, Transaction }
+import ./pager { Receipt, Snapshot, Transaction }
 import ./pieces { Cue }
 import ./spans { CueId }
 import ./texts
@@ -46,6 +47,24 @@ pub fn query(path: Path, period: Period) -> List<FoundCue> {
   }
 
   found
+}
+
+pub data Status { revision: Size, cue_count: Size, page_count: Size }
+
+fn status_of(snapshot: Snapshot) -> Status {
+  cue_count = decode_contents(snapshot.header.root).tree.count()
+  Status { revision: snapshot.header.revision, cue_count, page_count: snapshot.header.page_count }
+}
+
+// Reads only the header.
+pub fn status(path: Path) -> Status { status_of(pager.open(path)) }
+
+// Reads every page that's in use, and fails if anything is amiss.
+pub fn check(path: Path) -> Status {
+  snapshot = pager.open(path)
+  contents = decode_contents(snapshot.header.root)
+  audit.check(snapshot, contents.tree, contents.next_id)
+  status_of(snapshot)
 }
 
 pub type Request = add(List<NewCue>) | remove(CueId) | shift(starts: Period, offset: Offset)

@@ -1,5 +1,6 @@
 import random
 import system { FakeDisk }
+import ./fields { Damaged }
 import ./tree { NoSuchCue, OutOfTime }
 
 with Fs, Disk, FileInfo, FileControl = FakeDisk.new()
@@ -51,6 +52,8 @@ fn Model.query(self, start: Int, end: Int) {
     == expected.sorted_by(cue => (cue.period.start, cue.id))
 }
 
+fn Model.check(self) { expect check("film").cue_count == @cues.size }
+
 // Most are brief, but a few last for the whole film or have a text that needs its own pages.
 fn random_cues(edit rng: random.Rng, count: Size, film_length: Int) -> List<NewCue> {
   var cues = List<NewCue>()
@@ -90,6 +93,7 @@ test "the index agrees with a plain list" (steps: List<Step>) {
   var model = new_model()
   for step in steps {
     model.take_step(step)
+    model.check()
     model.query(0, times.max_time)
   }
 }
@@ -109,6 +113,7 @@ test "a tall tree agrees with a plain list through a long run of changes" {
       else => model.shift(start, end, rng.below(film_length) - start - 1)
     }
 
+    model.check()
     from = rng.below(film_length)
     model.query(from, from + 1 + rng.below(film_length / 8))
   }
@@ -128,11 +133,37 @@ test "a tall tree can be emptied in any order, and filled again" {
 
   for id in ids {
     model.remove(id)
+    model.check()
     model.query(0, times.max_time)
   }
 
   model.add(random_cues(edit rng, 300, 1000))
   model.query(0, times.max_time)
+}
+
+test "damage anywhere in the file gives an error or the right answer" {
+  var model = new_model(), rng = random.new(4)
+  model.add(random_cues(edit rng, 60, 1000))
+  model.shift(300, 700, 150)
+  expected = query("film", times.all_time)
+  sound = Fs.files["film"]
+  var errors = 0
+  for at in 0..sound.size by 101 {
+    var flipped = copy sound
+    flipped[at] ^= 0x10
+    for contents in [flipped, copy sound[..at]] {
+      Fs.files["film"] = contents
+      found = query("film", times.all_time) catch Damaged(_) {
+        expect check("film") fails Damaged { .. }
+        errors += 1
+        continue
+      }
+
+      expect found == expected
+    }
+  }
+
+  expect errors > 0
 }
 
 // 5,000 cues, one every 10 ms, in over 500 pages on five levels.

@@ -20,6 +20,8 @@ type Command =
   | remove(id: CueId)                               // remove a cue
   | shift(from: Text, to: Text, offset: Text)       // move the cues that start in a period
   | query(from: Text, to: Text)                     // list the cues that overlap a period
+  | status                                          // show the revision and the size
+  | check                                           // the same, after checking every page
 
 Options is cli.Cli { file as "FILE", command as "COMMAND" }
 
@@ -45,7 +47,15 @@ fn run(path: Path, command: Command) {
       change(path, :shift(lines.read_period(from, to), lines.read_offset(offset)))
     }
     :query(from, to) => query(path, lines.read_period(from, to))
+    :status => print_status(index.status(path))
+    :check => print_status(index.check(path))
   }
+}
+
+fn print_status(status: index.Status) {
+  cues = status.cue_count.with_noun("cue", "cues")
+  pages = status.page_count.with_noun("page", "pages")
+  Console.print("revision {status.revision}: {cues} in {pages}")
 }
 
 fn as_typed(argument: cli.AnyText) -> Text {

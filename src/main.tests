@@ -105,3 +105,9 @@ test "a cue keeps its id through a shift, and the id isn't given out again" with
     expect output_of("film add 1 2 d").contains("added cue 4")
   })
 }
+
+test "status and check show the revision and the size" with scenarios {
+  with_three_cues(() => {
+    expect output_of("film {each("status", "check")}") == "revision 3: 3 cues in 4 pages\n"
+  })
+}
