@@ -1,5 +1,5 @@
 // Cues as people type and read them: one to a line, with tabs between the fields.
-import ./index { FoundCue }
+import ./index { FoundCue, NewCue }
 import ./times { Offset, Period, Time }
 
 pub data BadInput { problem: Text }
@@ -18,6 +18,14 @@ pub fn read_period(start: Str, end: Str) -> Period {
     else fail BadInput { problem: "{end} isn't after {start}" }
 }
 
+// Reads START, END and TEXT, which is what `put_cue` writes after the id.
+pub fn read_cue(line: [u8]) -> NewCue {
+  text = line.utf8() else fail BadInput { problem: "it isn't UTF-8" }
+  [start, end, words] = text.split('\t').list()
+    else fail BadInput { problem: "expected a start, an end and a text, with tabs between them" }
+  NewCue { period: read_period(start, end), text: unescaped(words) }
+}
+
 pub fn put_cue(edit out: Text, cue: FoundCue) {
   (start, end) = (times.format_time(cue.period.start), times.format_time(cue.period.end))
   out.add("{cue.id}\t{start}\t{end}\t{escaped(cue.text)}\n")
@@ -25,6 +33,37 @@ pub fn put_cue(edit out: Text, cue: FoundCue) {
 
 fn escaped(text: Str) -> Text {
   text.replace("\\", `\\`).replace("\n", `\n`).replace("\r", `\r`).replace("\t", `\t`)
+}
+
+fn unescaped(text: Str) -> Text {
+  var out = "", rest = text
+  while rest.cut('\\') is (plain, some(escape)) {
+    out.add(plain)
+    out.push(match escape.get(0) {
+      some('\\') => '\\'
+      some('n') => '\n'
+      some('r') => '\r'
+      some('t') => '\t'
+      else => fail BadInput { problem: "a backslash has to be followed by n, r, t or another" }
+    })
+
+    rest = escape[1..]
+  }
+
+  out + rest
+}
+
+test "a printed cue reads back" (cue: FoundCue, awkward: List<u8>) {
+  text = cue.text + awkward.map(n => ["\\", "n", "\n", "\r", "\t", "é"][n % 6]).join("")
+  var out = ""
+  put_cue(edit out, FoundCue { ..cue, text })
+  expect read_cue(out.trim_prefix("{cue.id}\t").trim_suffix("\n"))
+    == NewCue { period: cue.period, text }
+}
+
+test "a malformed line is refused" {
+  line = each("1\t2", "1\t2\ta\tb", "2\t1\ta", "1\t2\ta\\", "1\t2\t\\é", "1 2 a")
+  expect read_cue(line) fails BadInput { .. }
 }
 
 test "a cue takes one line, whatever its text" {

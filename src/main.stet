@@ -15,13 +15,14 @@ import ./tree { NoSuchCue, OutOfTime }
 data Options { file: cli.File, command: Command }
 
 type Command =
-  | init                                            // make an empty index
+  | init  // make an empty index
   | add(start: Text, end: Text, text: cli.AnyText)  // add a cue
-  | remove(id: CueId)                               // remove a cue
-  | shift(from: Text, to: Text, offset: Text)       // move the cues that start in a period
-  | query(from: Text, to: Text)                     // list the cues that overlap a period
-  | status                                          // show the revision and the size
-  | check                                           // the same, after checking every page
+  | import  // add the cues on standard input, as lines of START, END and TEXT
+  | remove(id: CueId)  // remove a cue
+  | shift(from: Text, to: Text, offset: Text)  // move the cues that start in a period
+  | query(from: Text, to: Text)  // list the cues that overlap a period
+  | status  // show the revision and the size
+  | check  // the same, after checking every page
 
 Options is cli.Cli { file as "FILE", command as "COMMAND" }
 
@@ -42,6 +43,7 @@ fn run(path: Path, command: Command) {
     :add(start, end, text) => {
       change(path, :add([NewCue { period: lines.read_period(start, end), text: as_typed(text) }]))
     }
+    :import => change(path, :add(read_cues()))
     :remove(id) => change(path, :remove(id))
     :shift(from, to, offset) => {
       change(path, :shift(lines.read_period(from, to), lines.read_offset(offset)))
@@ -61,6 +63,18 @@ fn print_status(status: index.Status) {
 fn as_typed(argument: cli.AnyText) -> Text {
   system.raw_name_bytes(argument.text()).into_text()
     else fail BadInput { problem: "the text isn't UTF-8" }
+}
+
+fn read_cues() -> List<NewCue> {
+  var cues = List<NewCue>(), line_number = 0
+  io.each_stdin_line(line => {
+    line_number += 1
+    if not line.is_empty() { cues.push(lines.read_cue(line)) }
+  }) catch BadInput(e) {
+    fail BadInput { problem: "line {line_number}: {e.problem}" }
+  }
+
+  cues
 }
 
 // The file is unlocked before anything is printed, so a slow reader holds nobody up.

@@ -111,3 +111,21 @@ test "status and check show the revision and the size" with scenarios {
     expect output_of("film {each("status", "check")}") == "revision 3: 3 cues in 4 pages\n"
   })
 }
+
+test "an import numbers its cues in the order of their lines" with scenarios {
+  with_empty_film(() => {
+    expect output_of("film import", "5\t6\ttwo\\nlines\r\n\n0:01,5\t2\t")
+      == "revision 1: added cues 1 to 2, wrote 1 page\n"
+    expect output_of("film query 0 end")
+      == "2\t00:00:01.500\t00:00:02.000\t\n1\t00:00:05.000\t00:00:06.000\ttwo\\nlines\n"
+    expect output_of("film import") == "revision 2: added 0 cues, wrote 2 pages\n"
+  })
+}
+
+test "an import with a bad line adds nothing" with scenarios {
+  with_empty_film(() => {
+    expect run_command("film import", input: "1\t2\ta\n4\t3\tb\n")
+      == failure(2, "line 2: 3 isn't after 4")
+    expect output_of("film status") == "revision 0: 0 cues in 0 pages\n"
+  })
+}
