@@ -74,9 +74,18 @@ pub type Effect = added(first_id: CueId, count: Size) | removed(CueId) | moved(c
 
 pub data Acknowledgment { effect: Effect, receipt: Receipt }
 
-// Makes all of a change or none of it. Once this returns, the change survives a power cut.
-pub fn apply(path: Path, take request: Request) -> Acknowledgment {
+pub data WrongRevision { expected: Size, actual: Size }
+
+// Makes all of a change or none of it. Once this returns, the change survives a power cut. Every
+// change adds one to the revision, so a request that names one takes effect at most once, however
+// often it's retried.
+pub fn apply(path: Path, take request: Request, if_revision: Size? = none) -> Acknowledgment {
   var change = pager.begin(path)
+  actual = change.base.header.revision
+  if if_revision is some(expected) and expected != actual {
+    fail WrongRevision { expected, actual }
+  }
+
   var contents = decode_contents(change.base.header.root)
   effect: Effect = match take request {
     :add(cues) => contents.add(edit change, cues)

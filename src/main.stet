@@ -3,7 +3,7 @@ import cli
 import io
 import system
 import ./fields { Damaged }
-import ./index { Acknowledgment, NewCue, Request }
+import ./index { Acknowledgment, NewCue, Request, WrongRevision }
 import ./lines { BadInput }
 import ./pager { InDoubt }
 import ./spans { CueId }
@@ -16,15 +16,20 @@ data Options { file: cli.File, command: Command }
 
 type Command =
   | init  // make an empty index
-  | add(start: Text, end: Text, text: cli.AnyText)  // add a cue
-  | import  // add the cues on standard input, as lines of START, END and TEXT
-  | remove(id: CueId)  // remove a cue
-  | shift(from: Text, to: Text, offset: Text)  // move the cues that start in a period
+  | add(start: Text, end: Text, text: cli.AnyText, Condition)  // add a cue
+  | import(Condition)  // add the cues on standard input
+  | remove(id: CueId, Condition)  // remove a cue
+  | shift(from: Text, to: Text, offset: Text, Condition)  // move the cues that start in a period
   | query(from: Text, to: Text)  // list the cues that overlap a period
   | status  // show the revision and the size
-  | check  // the same, after checking every page
+  | check  // show them after checking every page
+
+data Condition {
+  if_revision: Size?,  // refuse unless the index is at this revision, so that a retry is safe
+}
 
 Options is cli.Cli { file as "FILE", command as "COMMAND" }
+Condition is cli.Cli { if_revision as "--if-revision N" }
 
 table Exit       | code: u8 {
   refused        | 1
@@ -40,13 +45,14 @@ data LostAcknowledgment { revision: Size, cause: io.Error }
 fn run(path: Path, command: Command) {
   match command {
     :init => index.create(path)
-    :add(start, end, text) => {
-      change(path, :add([NewCue { period: lines.read_period(start, end), text: as_typed(text) }]))
+    :add(start, end, text, condition) => {
+      cue = NewCue { period: lines.read_period(start, end), text: as_typed(text) }
+      change(path, :add([cue]), condition)
     }
-    :import => change(path, :add(read_cues()))
-    :remove(id) => change(path, :remove(id))
-    :shift(from, to, offset) => {
-      change(path, :shift(lines.read_period(from, to), lines.read_offset(offset)))
+    :import(condition) => change(path, :add(read_cues()), condition)
+    :remove(id, condition) => change(path, :remove(id), condition)
+    :shift(from, to, offset, condition) => {
+      change(path, :shift(lines.read_period(from, to), lines.read_offset(offset)), condition)
     }
     :query(from, to) => query(path, lines.read_period(from, to))
     :status => print_status(index.status(path))
@@ -84,7 +90,9 @@ fn query(path: Path, period: times.Period) {
   io.with_stdout(print => print(out))
 }
 
-fn change(path: Path, take request: Request) { acknowledge(index.apply(path, request)) }
+fn change(path: Path, take request: Request, condition: Condition) {
+  acknowledge(index.apply(path, request, condition.if_revision))
+}
 
 fn acknowledge(done: Acknowledgment) {
   revision = done.receipt.revision
@@ -112,6 +120,7 @@ fn main() -> u8 {
   options = cli.read<Options>("cuetree") catch e { return cli.report(e) }
   run(options.file.path(), options.command) catch failure {
     return match failure {
+      WrongRevision(e) => report(:refused, "the index is at revision {e.actual}, not {e.expected}")
       NoSuchCue(e) => report(:refused, "there's no cue {e.id}")
       OutOfTime(_) => report(:refused, "a cue would move before zero, or past the last time")
       BadInput(e) => report(:bad_input, e.problem)

@@ -129,3 +129,13 @@ test "an import with a bad line adds nothing" with scenarios {
     expect output_of("film status") == "revision 0: 0 cues in 0 pages\n"
   })
 }
+
+test "a change that names its revision is made only once" with scenarios {
+  with_three_cues(() => {
+    command = "film {each("shift 0 end 1", "add 1 2 d", "remove 1", "import")} --if-revision 3"
+    expect output_of(command).starts_with("revision 4:")
+    after = output_of("film query 0 end")
+    expect run_command(command) == failure(1, "the index is at revision 4, not 3")
+    expect output_of("film query 0 end") == after
+  })
+}
