@@ -1,5 +1,8 @@
 // These tests run the real main on a simulated machine.
-import server/scenarios { CommandResult, read_file, run_command, start_command, write_file }
+import server/scenarios {
+  CommandResult, check_all_or_nothing, check_concurrent, power_loss, read_file, read_file_bytes,
+  run_command, start_command, write_file,
+}
 
 // Runs a command that has to succeed, and returns what it prints.
 fn output_of(arguments: Str, input: [u8] = []) -> Text {
@@ -138,4 +141,72 @@ test "a change that names its revision is made only once" with scenarios {
     expect run_command(command) == failure(1, "the index is at revision 4, not 3")
     expect output_of("film query 0 end") == after
   })
+}
+
+// Thirty cues in several leaves, with a shift pending and some free pages to reuse. The last has a
+// text that's longer than a page.
+fn with_busy_film(scene: fn()) {
+  with_empty_film(() => {
+    var input = ""
+    for n in 1..=30 {
+      input.add("{n * 10}\t{n * 10 + 15}\t{"x".repeat(if n < 30 { 500 } else { 5000 })}\n")
+    }
+
+    _ = output_of("film import", input)
+    _ = output_of("film shift 0 end 1")
+    scene()
+  })
+}
+
+const reads: List<Text> = ["film query 0 end", "film check"]
+
+// The shift moves cues from several pages in among those of others.
+table Action | arguments: Str {
+  shift      | "film shift 150 280 -95"
+  add        | "film add 55 60 new"
+  remove     | "film remove 30"
+  query      | "film query 0 end"
+}
+
+test "whatever fails, a change is made whole or not at all" with scenarios {
+  action = each(Action.shift, Action.add, Action.remove)
+  with_busy_film(() => check_all_or_nothing(action.arguments, reads: reads))
+}
+
+test "whatever fails, an import is made whole or not at all" with scenarios {
+  input = "5\t6\t{"y".repeat(9000)}\n205\t206\tshort\n"
+  with_busy_film(() => check_all_or_nothing("film import", input: input, reads: reads))
+}
+
+test "whatever fails, an index is made whole or not at all" with scenarios {
+  scenarios.run(main, autostart: false, () => {
+    simulate(() => { _ = run_command("film init") })
+    if read_file_bytes("film") is none { _ = output_of("film init") }
+    _ = output_of("film add 1 2 a")
+    power_loss()
+    expect output_of("film check") == "revision 1: 1 cue in 1 page\n"
+  })
+}
+
+test "whatever fails, a retried shift is applied exactly once, and lasts" with scenarios {
+  with_busy_film(() => {
+    write_file("control", read_file_bytes("film") else panic("it was just made"))
+    _ = output_of("control shift 150 280 -95")
+
+    command = "film shift 150 280 -95 --if-revision 2"
+    first = simulate(() => run_command(command))
+    retry = run_command(command)
+    if first.exit_code == 0 or retry.exit_code != 0 {
+      expect retry == failure(1, "the index is at revision 3, not 2")
+    }
+
+    power_loss()
+    expect output_of("film query 0 end") == output_of("control query 0 end")
+    expect output_of("film check") == output_of("control check")
+  })
+}
+
+test "two commands at once act as if one ran after the other" with scenarios {
+  (first, second) = (each(Action.all), each(Action.all))
+  with_busy_film(() => check_concurrent(first.arguments, second.arguments, reads: reads))
 }
