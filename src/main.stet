@@ -61,8 +61,8 @@ fn run(path: Path, command: Command) {
 }
 
 fn print_status(status: index.Status) {
-  cues = status.cue_count.with_noun("cue", "cues")
-  pages = status.page_count.with_noun("page", "pages")
+  cues = counted(status.cue_count, "cue")
+  pages = counted(status.page_count, "page")
   Console.print("revision {status.revision}: {cues} in {pages}")
 }
 
@@ -96,7 +96,7 @@ fn change(path: Path, take request: Request, condition: Condition) {
 
 fn acknowledge(done: Acknowledgment) {
   revision = done.receipt.revision
-  pages = done.receipt.pages_written.with_noun("page", "pages")
+  pages = counted(done.receipt.pages_written, "page")
   io.write_stdout("revision {revision}: {describe(done.effect)}, wrote {pages}\n") catch cause {
     fail LostAcknowledgment { revision, cause }
   }
@@ -108,8 +108,13 @@ fn describe(effect: index.Effect) -> Text {
     :added(id, 1) => "added cue {id}"
     :added(id, count) => "added cues {id} to {id + count - 1}"
     :removed(id) => "removed cue {id}"
-    :moved(count) => "moved {count.with_noun("cue", "cues")}"
+    :moved(count) => "moved {counted(count, "cue")}"
   }
+}
+
+// There are no commas in the number, since programs read these lines too.
+fn counted(count: Int, noun: Str) -> Text {
+  if count == 1 { "1 {noun}" } else { "{count} {noun}s" }
 }
 
 fn report(exit: Exit, message: Str) -> u8 {

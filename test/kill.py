@@ -1,0 +1,61 @@
+#!/usr/bin/env python3
+"""Kills the built program during real shifts, and has several editors shift at once."""
+import os
+import random
+import shutil
+import subprocess
+import time
+from concurrent.futures import ThreadPoolExecutor
+
+PROGRAM = os.environ["PROGRAM"]
+
+
+def run(*arguments, stdin=b""):
+    return subprocess.run([PROGRAM, *arguments], input=stdin, capture_output=True)
+
+
+def output_of(*arguments, stdin=b""):
+    result = run(*arguments, stdin=stdin)
+    assert result.returncode == 0, result
+    return result.stdout
+
+
+def cues(file):
+    output_of(file, "check")
+    return output_of(file, "query", "0", "end")
+
+
+output_of("original", "init")
+output_of("original", "import", stdin=b"".join(b"%d\t%d\tcue\n" % (n, n + 1) for n in range(50_000)))
+output_of("original", "shift", "0", "end", "1")
+before = cues("original")
+
+# This interleaves the film's two halves, so that it takes long enough to be killed partway.
+SHIFT = ["film", "shift", "25000", "end", "-24998.5", "--if-revision", "2"]
+shutil.copy("original", "film")
+began = time.monotonic()
+output_of(*SHIFT)
+duration = time.monotonic() - began
+after = cues("film")
+assert after != before
+
+unmoved = 0
+for _ in range(40):
+    shutil.copy("original", "film")
+    process = subprocess.Popen([PROGRAM, *SHIFT], stdout=subprocess.PIPE)
+    time.sleep(random.uniform(0, 1.2 * duration))
+    process.kill()
+    acknowledgment, _ = process.communicate()
+
+    found = cues("film")
+    assert found == after or (found == before and not acknowledgment)
+    unmoved += found == before
+    assert run(*SHIFT).returncode == (0 if found == before else 1)
+    assert cues("film") == after
+print(f"{unmoved} of 40 kills came before the commit")
+
+output_of("shared", "init")
+output_of("shared", "add", "0", "1", "cue")
+with ThreadPoolExecutor(8) as editors:
+    list(editors.map(lambda _: output_of("shared", "shift", "0", "end", "1"), range(50)))
+assert cues("shared") == b"1\t00:00:50.000\t00:00:51.000\tcue\n"
