@@ -29,9 +29,38 @@ pub fn Piece.span(self) -> Span {
   }
 }
 
+// The number of cues in some pieces.
+pub spec fn cue_count(pieces: [Piece]) -> Int { pieces.sum(piece => piece.span().count) }
+
+// Whether `after` is `before` with its times moved by `offset`, and nothing else changed.
+pub spec fn is_moved(before: Piece, after: Piece, offset: Int) -> Bool {
+  match (before, after) {
+    (:cue(a), :cue(b)) => {
+      b.id == a.id
+        and b.text == a.text
+        and b.period.start == a.period.start + offset
+        and b.period.end == a.period.end + offset
+    }
+    (:branch(a), :branch(b)) => {
+      b.page == a.page
+        and b.height == a.height
+        and b.pending_shift == a.pending_shift + offset
+        and b.span.first_start == a.span.first_start + offset
+        and b.span.last_start == a.span.last_start + offset
+        and b.span.last_end == a.span.last_end + offset
+        and b.span.count == a.span.count
+        and b.span.lowest_id == a.span.lowest_id
+        and b.span.highest_id == a.span.highest_id
+    }
+    else => false
+  }
+}
+
 // A branch only notes the shift, however many cues are beneath it. It's none if a time would go out
 // of range.
 pub fn Piece.shifted(take self, offset: Offset) -> Piece? {
+  claim if result is some(moved) { is_moved(old self, moved, offset) }
+
   span = try @span().shifted(offset)
   match take self {
     :cue(cue) => :cue(Cue { ..cue, period: Period { start: span.first_start, end: span.last_end } })
@@ -43,6 +72,11 @@ pub fn Piece.shifted(take self, offset: Offset) -> Piece? {
 }
 
 pub fn all_shifted(take pieces: List<Piece>, offset: Offset) -> List<Piece>? {
+  claim if result is some(moved) {
+    moved.size == (old pieces).size
+      and every at in 0..moved.size { is_moved((old pieces)[at], moved[at], offset) }
+  }
+
   var shifted = List<Piece>()
   for piece in take pieces { shifted.push(try piece.shifted(offset)) }
   shifted
@@ -50,6 +84,11 @@ pub fn all_shifted(take pieces: List<Piece>, offset: Offset) -> List<Piece>? {
 
 // It's none if there are no pieces, or they're out of order.
 pub fn span_of(pieces: [Piece]) -> Span? {
+  claim if result is some(whole) {
+    whole.count == cue_count(pieces)
+      and every piece in pieces { spans.encloses(whole, piece.span()) }
+  }
+
   var span = (try pieces.first()).span()
   for piece in pieces[1..] { span = try span.followed_by(piece.span()) }
   span

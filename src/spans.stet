@@ -19,11 +19,17 @@ pub spec fn covers(span: Span, id: Int, start: Int, end: Int) -> Bool {
     and span.lowest_id <= id <= span.highest_id
 }
 
+// Whether `outer` covers every cue that `inner` does.
+pub spec fn encloses(outer: Span, inner: Span) -> Bool {
+  outer.first_start <= inner.first_start
+    and inner.last_start <= outer.last_start
+    and inner.last_end <= outer.last_end
+    and outer.lowest_id <= inner.lowest_id
+    and inner.highest_id <= outer.highest_id
+}
+
 pub fn of_cue(id: CueId, period: Period) -> Span {
-  claim every other: Int, start: Int, end: Int {
-    covers(result, other, start, end)
-      == (other == id and start == period.start and start < end <= period.end)
-  }
+  claim covers(result, id, period.start, period.end) and result.count == 1
 
   Span {
     count: 1,
@@ -40,6 +46,10 @@ pub fn Span.precedes(self, other: Span) -> Bool { @last_start <= other.first_sta
 
 // The span of these cues and the next ones. It's none if they're out of order.
 pub fn Span.followed_by(self, next: Span) -> Span? {
+  claim if result is some(both) {
+    encloses(both, self) and encloses(both, next) and both.count == @count + next.count
+  }
+
   if not @precedes(next) { return none }
   Span {
     count: try Size.of(@count + next.count),
@@ -53,6 +63,13 @@ pub fn Span.followed_by(self, next: Span) -> Span? {
 
 // It's none if a cue would start before zero or end after the last time.
 pub fn Span.shifted(self, offset: Offset) -> Span? {
+  claim (result is none) == (@first_start + offset < 0 or @last_end + offset > times.max_time)
+  claim if result is some(moved) {
+    moved.count == @count and every id: Int, start: Int, end: Int {
+      covers(moved, id, start + offset, end + offset) == covers(self, id, start, end)
+    }
+  }
+
   Span {
     ..self,
     first_start: try Time.of(@first_start + offset),
@@ -64,8 +81,20 @@ pub fn Span.shifted(self, offset: Offset) -> Span? {
 // What a search looks for.
 pub type Filter = overlapping(Period) | with_id(CueId)
 
+spec fn matches(filter: Filter, id: Int, start: Int, end: Int) -> Bool {
+  match filter {
+    :overlapping(period) => max(start, period.start) < min(end, period.end)
+    :with_id(wanted) => id == wanted
+  }
+}
+
 // False if none of the cues match. For the span of one cue, it's exact.
 pub fn Filter.may_match(self, span: Span) -> Bool {
+  // A search never skips a branch that has a cue that it wants.
+  claim every id: Int, start: Int, end: Int {
+    if covers(span, id, start, end) and matches(self, id, start, end) { result }
+  }
+
   match self {
     :overlapping(period) => span.first_start < period.end and period.start < span.last_end
     :with_id(id) => span.lowest_id <= id <= span.highest_id
@@ -75,10 +104,22 @@ pub fn Filter.may_match(self, span: Span) -> Bool {
 // The cues that a change cuts out: those that start in a period, and if there's an id, have it.
 pub data Selection { starts: Period, id: CueId? = none }
 
+spec fn selects(selection: Selection, id: Int, start: Int) -> Bool {
+  selection.starts.start <= start < selection.starts.end
+    and (selection.id is none or selection.id is some(wanted) and wanted == id)
+}
+
 pub type Share = all | nothing | unknown
 
 // How many of a span's cues are selected. For the span of one cue, it's never unknown.
 pub fn Selection.share_of(self, span: Span) -> Share {
+  // No cue is moved or left behind by mistake along with its branch.
+  claim every id: Int, start: Int, end: Int {
+    if covers(span, id, start, end) and result != :unknown {
+      selects(self, id, start) == (result == :all)
+    }
+  }
+
   if span.last_start < @starts.start or @starts.end <= span.first_start { return :nothing }
   if @id is some(id) {
     if id < span.lowest_id or span.highest_id < id { return :nothing }
@@ -86,4 +127,14 @@ pub fn Selection.share_of(self, span: Span) -> Share {
   }
 
   if @starts.has(span.first_start) and @starts.has(span.last_start) { :all } else { :unknown }
+}
+
+pub proof fn one_cue_is_judged_exactly(
+  id: CueId,
+  cue: Period,
+  filter: Filter,
+  selection: Selection,
+) {
+  claim filter.may_match(of_cue(id, cue)) == matches(filter, id, cue.start, cue.end)
+  claim selection.share_of(of_cue(id, cue)) != :unknown
 }
