@@ -1,17 +1,29 @@
 // Going from a branch to the pieces in its page, and back.
 import ./fields { damaged }
 import ./pager { Snapshot, Transaction }
-import ./pieces { Branch, Piece }
+import ./pieces { Branch, Piece, cue_count, in_order }
+import ./spans
+
+// Whether these pieces can stand in a run in place of the branch.
+pub spec fn can_replace(contents: [Piece], branch: Branch) -> Bool {
+  in_order(contents)
+    and cue_count(contents) == branch.span.count
+    and every piece in contents { spans.encloses(branch.span, piece.span()) }
+}
 
 // The pieces in a branch's page, with its pending shift pushed down to them. This is the only way
 // that the tree is read, so no caller ever sees a stale time.
 pub fn children(snapshot: Snapshot, branch: Branch) -> List<Piece> {
+  claim if succeeds { can_replace(result, branch) }
+
   pushed_down(pieces.decode(snapshot.read(branch.page)), branch)
     else fail damaged("page {branch.page.number} doesn't match its branch")
 }
 
 // It's none unless the pieces are just what the branch says.
 fn pushed_down(take stored: List<Piece>, branch: Branch) -> List<Piece>? {
+  claim if result is some(contents) { can_replace(contents, branch) }
+
   if stored.any(piece => piece.height() != branch.height - 1) { return none }
   shifted = try pieces.all_shifted(stored, branch.pending_shift)
   if pieces.span_of(shifted) != branch.span { return none }
@@ -20,12 +32,16 @@ fn pushed_down(take stored: List<Piece>, branch: Branch) -> List<Piece>? {
 
 // Trades a branch for its children, which the caller has to put back in the tree.
 pub fn take_apart(edit change: Transaction, branch: Branch) -> List<Piece> {
+  claim if succeeds { can_replace(result, branch) }
+
   change.release(branch.page)
   children(change.base, branch)
 }
 
 // Writes one or more pieces of the same height to a new page.
 pub fn put_together(edit change: Transaction, contents: [Piece]) -> Branch {
+  claim if succeeds { can_replace(contents, result) and result.pending_shift == 0 }
+
   span = pieces.span_of(contents) else panic("a page's pieces must be in order")
   page = change.write(pieces.encode(contents))
   Branch { page, height: contents[0].height() + 1, pending_shift: 0, span }

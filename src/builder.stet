@@ -46,9 +46,11 @@ type Builder { levels: List<Level> = [] }
 
 // Returns the root, or none if there are no pieces. No piece may be an earlier tree's root, whose
 // page could be nearly empty.
-pub fn build(edit change: Transaction, take in_order: List<Piece>) -> Branch? {
+pub fn build(edit change: Transaction, take run: List<Piece>) -> Branch? {
+  proved require pieces.in_order(run)
+
   var builder = Builder {}
-  for piece in take in_order { builder.add(edit change, piece) }
+  for piece in take run { builder.add(edit change, piece) }
   builder.finish(edit change)
 }
 

@@ -32,6 +32,15 @@ pub fn Piece.span(self) -> Span {
 // The number of cues in some pieces.
 pub spec fn cue_count(pieces: [Piece]) -> Int { pieces.sum(piece => piece.span().count) }
 
+// Whether the cues in these pieces would be in order of their starts, if they were all listed.
+pub spec fn in_order(pieces: [Piece]) -> Bool {
+  every later in 0..pieces.size {
+    every earlier in 0..later {
+      pieces[earlier].span().last_start <= pieces[later].span().first_start
+    }
+  }
+}
+
 // Whether `after` is `before` with its times moved by `offset`, and nothing else changed.
 pub spec fn is_moved(before: Piece, after: Piece, offset: Int) -> Bool {
   match (before, after) {
@@ -88,6 +97,8 @@ pub fn span_of(pieces: [Piece]) -> Span? {
     whole.count == cue_count(pieces)
       and every piece in pieces { spans.encloses(whole, piece.span()) }
   }
+
+  claim if result is not none { in_order(pieces) }
 
   var span = (try pieces.first()).span()
   for piece in pieces[1..] { span = try span.followed_by(piece.span()) }
