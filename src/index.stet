@@ -80,6 +80,14 @@ pub data WrongRevision { expected: Size, actual: Size }
 // change adds one to the revision, so a request that names one takes effect at most once, however
 // often it's retried.
 pub fn apply(path: Path, take request: Request, if_revision: Size? = none) -> Acknowledgment {
+  claim Transaction.commit.calls.size <= 1
+  claim if succeeds { Transaction.commit returned _ }
+  claim before Transaction.commit(committed, _) {
+    if if_revision is some(expected) { committed.base.header.revision == expected }
+  }
+
+  claim if fails WrongRevision | tree.NoSuchCue | tree.OutOfTime { Transaction.commit never called }
+
   var change = pager.begin(path)
   actual = change.base.header.revision
   if if_revision is some(expected) and expected != actual {

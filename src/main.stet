@@ -10,6 +10,9 @@ import ./spans { CueId }
 import ./times
 import ./tree { NoSuchCue, OutOfTime }
 
+// Nothing is acknowledged before it's committed.
+claim before acknowledge(_) { pager.Transaction.commit returned _ }
+
 // Keeps subtitle cues in a file. A time is [[HOURS:]MINUTES:]SECONDS[.FRACTION]. A period includes
 // its start but not its end, which may be the word "end".
 data Options { file: cli.File, command: Command }

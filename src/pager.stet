@@ -196,6 +196,16 @@ pub data Receipt { revision: Size, pages_written: Int }
 
 // Makes `root` the next revision. Once this returns, the change survives a power cut.
 pub fn Transaction.commit(take self, root: Root) -> Receipt {
+  // No header points to a page that isn't on the disk, and no receipt to a header that isn't.
+  claim before publish(_, _) {
+    io.File.sync returned _
+      and after io.File.write_at(_, _, _) returned _ { io.File.sync returned _ }
+  }
+
+  claim if succeeds { publish returned _ }
+  claim if succeeds { result.revision == (old self).base.header.revision + 1 }
+  claim if fails and publish called { fails InDoubt }
+
   free_list = @write_free_list()
   next = Header {
     ..@base.header,
@@ -211,6 +221,16 @@ pub fn Transaction.commit(take self, root: Root) -> Receipt {
 }
 
 fn publish(file: io.File, next: Header) {
+  // One copy is on the disk before the other is touched.
+  claim before write_header(_, _, _) { write_header.calls.size == io.File.sync.calls.size }
+  claim if succeeds {
+    write_header(_, :primary, next) returned _ and write_header(_, :mirror, next) returned _
+  }
+
+  claim if succeeds {
+    after io.File.write_at(_, _, _) returned _ { io.File.sync returned _ }
+  }
+
   write_header(file, :primary, next)
   file.sync()
   write_header(file, :mirror, next)
