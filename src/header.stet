@@ -65,3 +65,11 @@ test "a header with a wrong byte is refused" {
   bytes[each(0..header_size)] ^= 1
   expect decode(bytes) is none
 }
+
+// If this has to change, so does the version in `magic`.
+test "the layout is the one that existing files have" {
+  free_list = PageRef { number: 3, checksum: 4 }
+  bytes = Header { page_size: 4096, revision: 1, page_count: 2, free_list, root: [5] }.encode()
+  expect bytes.starts_with("cuetree1")
+  expect [8, 16, 24, 32, 40, 48].map(at => bytes.load_le64(at)) == [4096, 1, 2, (4 << 32) + 3, 1, 5]
+}
