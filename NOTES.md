@@ -7,7 +7,7 @@
   their start and not their end. So a cue must end after it starts.
 - **What about a shift that was killed before its acknowledgment?** It may have been saved, and
   the same shift twice is a fair request, so the program can't tell a retry from a new shift. A
-  caller who retries has to say which revision the shift is meant for.
+  caller who retries has to say which revision the shift is meant for, with `--if-revision`.
 
 ## Rules that must always hold
 1. A query lists exactly the cues that overlap its period, at their times after every shift so far.
@@ -19,3 +19,17 @@
 6. Moving a long stretch rewrites few pages: those at its edges, and those where moved cues land
    among unmoved ones.
 7. A damaged file gives me an error, and never a wrong answer.
+
+## Other rules
+- Ids count up from 1. A cue keeps its id through shifts, and an id is never given out again.
+- Two cues may have the same times and text. A text is any UTF-8, of any length, and may be empty.
+- Every change that succeeds makes a new revision, even a shift that selects no cues.
+- The last time is 10^15 seconds, so that sums can't overflow. A shift that would take a cue past
+  it is refused. A file has fewer than 2^32 pages, which is 16 TiB.
+- A comma may stand for a time's decimal point. An import skips empty lines, and accepts CR LF.
+- A command waits for as long as another has the file locked. Queries share the lock.
+- Freed pages are reused, but the file doesn't shrink, and a removed cue's text may stay in it.
+- If one copy of the header is damaged, the other is used without a message, and the next change
+  mends it.
+- `remove` finds a cue by the range of ids that each branch records. Where ids are far from the
+  order of the times, it may read much of the file, though it still writes only a few pages.
