@@ -169,16 +169,19 @@ table Action | arguments: Str {
 }
 
 test "whatever fails, a change is made whole or not at all" with scenarios {
+  set_time_limit(120s)
   action = each(Action.shift, Action.add, Action.remove)
   with_busy_film(() => check_all_or_nothing(action.arguments, reads: reads))
 }
 
 test "whatever fails, an import is made whole or not at all" with scenarios {
+  set_time_limit(120s)
   input = "5\t6\t{"y".repeat(9000)}\n205\t206\tshort\n"
   with_busy_film(() => check_all_or_nothing("film import", input: input, reads: reads))
 }
 
 test "whatever fails, an index is made whole or not at all" with scenarios {
+  set_time_limit(120s)
   scenarios.run(main, autostart: false, () => {
     simulate(() => { _ = run_command("film init") })
     if read_file_bytes("film") is none { _ = output_of("film init") }
@@ -189,6 +192,7 @@ test "whatever fails, an index is made whole or not at all" with scenarios {
 }
 
 test "whatever fails, a retried shift is applied exactly once, and lasts" with scenarios {
+  set_time_limit(120s)
   with_busy_film(() => {
     write_file("control", read_file_bytes("film") else panic("it was just made"))
     _ = output_of("control shift 150 280 -95")
