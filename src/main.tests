@@ -214,3 +214,14 @@ test "two commands at once act as if one ran after the other" with scenarios {
   (first, second) = (each(Action.all), each(Action.all))
   with_busy_film(() => check_concurrent(first.arguments, second.arguments, reads: reads))
 }
+
+test "a change to a file whose end is missing exits with 3, and writes nothing" with scenarios {
+  with_busy_film(() => {
+    whole = read_file_bytes("film") else panic("it was just made")
+    cut = whole[..whole.size - 4096]
+    write_file("film", cut)
+    expect run_command(each(Action.shift, Action.add, Action.remove).arguments)
+      == failure(3, "film is damaged: its end is missing")
+    expect read_file_bytes("film") == copy cut
+  })
+}

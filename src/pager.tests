@@ -1,5 +1,6 @@
 import cursor
 import system { FakeDisk }
+import tasks
 import ./fields { Damaged }
 
 with Fs, Disk, FileInfo, FileControl = FakeDisk.new()
@@ -7,10 +8,15 @@ with Fs, Disk, FileInfo, FileControl = FakeDisk.new()
 // These tests keep one word in one page, which the root points to.
 fn save(word: Str) {
   var change = begin("file")
+  root = write_word(edit change, word)
+  _ = change.commit(root)
+}
+
+fn write_word(edit change: Transaction, word: Str) -> Root {
   if word_page(change.base) is some(page) { change.release(page) }
   var root = List<u8>()
   fields.put_page_ref(edit root, change.write(copy word.bytes))
-  _ = change.commit(root)
+  root
 }
 
 fn word_page(snapshot: Snapshot) -> PageRef? {
@@ -18,8 +24,9 @@ fn word_page(snapshot: Snapshot) -> PageRef? {
   if input.is_at_end() { none } else { fields.read_page_ref(edit input) }
 }
 
-fn load() -> Text {
-  snapshot = open("file")
+fn load() -> Text { word_in(open("file")) }
+
+fn word_in(snapshot: Snapshot) -> Text {
   page = word_page(snapshot) else return ""
   snapshot.read(page).cut(0).0.utf8_lossy()
 }
@@ -133,4 +140,69 @@ test "a change that builds on a failed sync loses nothing in a power cut" {
   save("3") catch _ { possible = ["1", "2", "3"] }
   Disk.restart(each(0..10))
   expect possible.has(load())
+}
+
+test "changes wait for a reader, so its pages aren't reused under it" {
+  start_with("one")
+  _ = tasks.all(
+    () => {
+      snapshot = open("file")
+      _ = tasks.sleep(1m)
+      expect word_in(snapshot) == "one"
+    },
+    () => {
+      _ = tasks.sleep(1s)
+      for word in ["two", "three", "four"] { save(word) }
+    },
+  )
+
+  expect load() == "four"
+}
+
+test "a reader waits for a change, but not for another reader" {
+  start_with("one")
+  snapshot = open("file")
+  expect load() == "one"
+  _ = take snapshot
+
+  change = begin("file")
+  expect tasks.limit_waits(1m, () => load()) fails io.Error { reason: :busy, .. }
+  _ = take change
+}
+
+// Leaves the file as a change does if it's killed just after it writes the primary header.
+fn save_until_primary(word: Str) {
+  var change = begin("file")
+  root = write_word(edit change, word)
+  free_list = change.write_free_list()
+  change.base.file.sync()
+  Header { page_size, revision, .. } = change.base.header
+  next = Header {
+    page_size,
+    revision: revision + 1,
+    page_count: change.page_count,
+    free_list,
+    root,
+  }
+
+  write_header(change.base.file, :primary, next)
+}
+
+test "once a killed change has been shown, a power cut doesn't take it back" {
+  start_with("one")
+  save_until_primary("two")
+  expect load() == "two"
+  Disk.restart(each(0..10))
+  expect load() == "two"
+}
+
+test "a file whose end is missing is never changed" {
+  start_with("one")
+  save("two")
+  save("three")
+  size = io.read("file").size - each(1, 4096)
+  Fs.files["file"].truncate(size)
+  before = io.read("file")
+  expect begin("file") fails Damaged { problem: "its end is missing" }
+  expect io.read("file") == before
 }
