@@ -54,27 +54,49 @@ pub fn open(path: Path) -> Snapshot {
   (primary, mirror) = read_headers(file)
   current = newer(primary, mirror) else fail no_header()
 
-  // A change was cut short. Don't show it while a power cut could still take it back.
+  // A change was cut short. Don't show it while a power cut could still take it back. A sync won't
+  // save a header whose first sync failed, so a reader who may write finishes the commit.
+  if is_half_committed(primary, mirror) and open_if_writable(path) is some(writable) {
+    _ = take file
+    snapshot = recover(writable)
+    snapshot.file.sync()
+    return snapshot
+  }
+
   if primary != mirror { file.sync() }
   Snapshot { file, header: current }
 }
 
-// Waits for the file's other users, and tidies up after any change that was cut short.
+fn is_half_committed(primary: Header?, mirror: Header?) -> Bool {
+  primary is some(first) and mirror is some(second) and first.revision > second.revision
+}
+
+fn open_if_writable(path: Path) -> io.File? {
+  io.open_to_write(path, create: false) catch io.Error { reason: :denied | :read_only, .. } { none }
+}
+
+// Waits for the file's other users, and keeps them out.
 pub fn begin(path: Path) -> Transaction {
-  file = io.open_to_write(path, create: false)
+  base = recover(io.open_to_write(path, create: false))
+
+  // Whoever made the file may have been killed before its name was synced.
+  if base.header.revision == 0 { io.sync_parent(path) }
+  Transaction { page_count: base.header.page_count, unread_free_list: base.header.free_list, base }
+}
+
+// Takes the file for itself, and tidies up after any change that was cut short. The caller has to
+// sync the file before it relies on the mirror.
+fn recover(take file: io.File) -> Snapshot {
   file.lock()
   (primary, mirror) = read_headers(file)
   current = newer(primary, mirror) else fail no_header()
   size = page_offset(current.page_size, current.page_count + 1)
   if file.size() < size { fail damaged("its end is missing") }
 
-  // Whoever made the file may have been killed before its name was synced.
-  if current.revision == 0 { io.sync_parent(path) }
-
   // What was just read may only be in the system's cache, even after a later sync, if an earlier
   // one failed. The primary has to be on the disk before the last revision's pages are reused,
   // which it is if anyone got as far as the mirror. The mirror has to be there before the primary
-  // is next written, and the sync of this change's pages sees to that.
+  // is next written, and the sync of a change's pages sees to that.
   if primary != current or (mirror is not none and mirror != current) {
     write_header(file, :primary, current)
     file.sync()
@@ -82,11 +104,7 @@ pub fn begin(path: Path) -> Transaction {
 
   write_header(file, :mirror, current)
   if file.size() > size { file.resize(size) }
-  Transaction {
-    page_count: current.page_count,
-    unread_free_list: current.free_list,
-    base: Snapshot { file, header: current },
-  }
+  Snapshot { file, header: current }
 }
 
 fn no_header() -> fields.Damaged {

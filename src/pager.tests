@@ -1,4 +1,5 @@
 import cursor
+import file_details
 import system { FakeDisk }
 import tasks
 import ./fields { Damaged }
@@ -35,6 +36,8 @@ fn start_with(word: Str) {
   create("file", 4096, [])
   save(word)
 }
+
+fn make_read_only() { file_details.chmod("file", 0o444) }
 
 fn flip_bit(at: Int) { Fs.files["file"][at] ^= 1 }
 
@@ -191,9 +194,35 @@ fn save_until_primary(word: Str) {
 test "once a killed change has been shown, a power cut doesn't take it back" {
   start_with("one")
   save_until_primary("two")
+  if each(false, true) { make_read_only() }
   expect load() == "two"
   Disk.restart(each(0..10))
   expect load() == "two"
+}
+
+test "once a change whose sync failed has been shown, a power cut doesn't take it back" {
+  start_with("one")
+  Disk.syncs_before_failure = each(0..3)
+  expect save("two") fails _
+  Disk.syncs_before_failure = none
+  shown = load()
+  Disk.restart(each(0..10))
+  expect load() == shown
+}
+
+test "once a killed change has been shown, either copy of the header is enough to keep it" {
+  start_with("one")
+  save_until_primary("two")
+  expect load() == "two"
+  Disk.restart(each(0..10))
+  flip_bit(each(HeaderCopy.all).offset + 20)
+  expect load() == "two"
+}
+
+test "readers who find a killed change at the same time all show it" {
+  start_with("one")
+  save_until_primary("two")
+  expect simulate(only: [], () => tasks.map_index(3, _ => load())) == ["two", "two", "two"]
 }
 
 test "a file whose end is missing is never changed" {
