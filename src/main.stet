@@ -13,6 +13,11 @@ import ./tree { NoSuchCue, OutOfTime }
 // Nothing is acknowledged before it's committed.
 claim before acknowledge(_) { pager.Transaction.commit returned _ }
 
+// The file is only used under its lock, and only changed by whoever has that to itself.
+claim before io.File.read_exact(_, _, _) { io.File.lock returned _ }
+claim before io.File.write_at(_, _, _) { io.File.lock(shared: false) returned _ }
+claim never uses io.File.unlock
+
 // Keeps subtitle cues in a file. A time is [[HOURS:]MINUTES:]SECONDS[.FRACTION]. A period includes
 // its start but not its end, which may be the word "end".
 data Options { file: cli.File, command: Command }

@@ -49,6 +49,16 @@ pub fn create(path: Path, page_size: PageSize, root: Root) {
 
 // Waits for any change in progress, and keeps out later ones.
 pub fn open(path: Path) -> Snapshot {
+  claim before read_headers(file) { io.File.lock(file) returned _ }
+  claim if succeeds { io.File.lock(result.file) returned _ }
+
+  // A header that only one copy has is synced before it's shown.
+  claim if succeeds {
+    after read_headers(_) returned (primary, mirror) {
+      primary == mirror or io.File.sync(result.file) returned _
+    }
+  }
+
   file = io.open(path)
   file.lock(shared: true)
   (primary, mirror) = read_headers(file)
@@ -87,6 +97,18 @@ pub fn begin(path: Path) -> Transaction {
 // Takes the file for itself, and tidies up after any change that was cut short. The caller has to
 // sync the file before it relies on the mirror.
 fn recover(take file: io.File) -> Snapshot {
+  claim before read_headers(read) { io.File.lock(read, shared: false) returned _ }
+  claim if succeeds { io.File.lock(result.file, shared: false) returned _ }
+
+  // A file whose end is missing isn't touched, and no page is ever cut off.
+  claim before write_header(_, _, written) {
+    any io.File.size(_) returned size { size >= end_of_pages(written) }
+  }
+
+  claim before io.File.resize(_, size) {
+    any write_header(_, _, written) returned _ { size == end_of_pages(written) }
+  }
+
   file.lock()
   (primary, mirror) = read_headers(file)
   current = newer(primary, mirror) else fail no_header()
@@ -130,6 +152,10 @@ fn newer(primary: Header?, mirror: Header?) -> Header? {
 
 fn page_offset(page_size: PageSize, number: Int) -> Int {
   first_page_offset + (number - 1) * page_size
+}
+
+spec fn end_of_pages(contents: Header) -> Int {
+  first_page_offset + contents.page_count * contents.page_size
 }
 
 // Returns the whole page, with the zeros that pad it.
