@@ -1,7 +1,8 @@
 // Going from a branch to the pieces in its page, and back.
-import ./fields { damaged }
+import ./fields { PageRef, damaged }
+import ./model { Entry, Pages, same_cues }
 import ./pager { Snapshot, Transaction }
-import ./pieces { Branch, Piece, cue_count, in_order }
+import ./pieces { Branch, Piece, are_moved, cue_count, in_order }
 import ./spans
 
 // Whether these pieces can stand in a run in place of the branch.
@@ -14,15 +15,36 @@ pub spec fn can_replace(contents: [Piece], branch: Branch) -> Bool {
 // The pieces in a branch's page, with its pending shift pushed down to them. This is the only way
 // that the tree is read, so no caller ever sees a stale time.
 pub fn children(snapshot: Snapshot, branch: Branch) -> List<Piece> {
-  claim if succeeds { can_replace(result, branch) }
+  claim if succeeds {
+    can_replace(result, branch) and same_cues(result, [:branch(branch)])
+  }
 
-  pushed_down(pieces.decode(snapshot.read(branch.page)), branch)
+  claim if succeeds {
+    any read_page(_, page) returned stored {
+      page == branch.page and are_moved(stored, result, branch.pending_shift)
+    }
+  }
+
+  contents = pushed_down(read_page(snapshot, branch.page), branch)
     else fail damaged("page {branch.page.number} doesn't match its branch")
+  prove every pages: Pages, cue: Entry {
+    if pages.agree() {
+      pages.copies(:branch(branch), cue) == pages.copies_in(contents, cue)
+    }
+  } by {
+    model.branch_holds_its_children(pages, branch, contents, cue)
+  }
+
+  contents
 }
 
 // It's none unless the pieces are just what the branch says.
 fn pushed_down(take stored: List<Piece>, branch: Branch) -> List<Piece>? {
-  claim if result is some(contents) { can_replace(contents, branch) }
+  claim if result is some(contents) {
+    can_replace(contents, branch)
+      and are_moved(old stored, contents, branch.pending_shift)
+      and every piece in contents { piece.height() == branch.height - 1 }
+  }
 
   if stored.any(piece => piece.height() != branch.height - 1) { return none }
   shifted = try pieces.all_shifted(stored, branch.pending_shift)
@@ -32,7 +54,9 @@ fn pushed_down(take stored: List<Piece>, branch: Branch) -> List<Piece>? {
 
 // Trades a branch for its children, which the caller has to put back in the tree.
 pub fn take_apart(edit change: Transaction, branch: Branch) -> List<Piece> {
-  claim if succeeds { can_replace(result, branch) }
+  claim if succeeds {
+    can_replace(result, branch) and same_cues(result, [:branch(branch)])
+  }
 
   change.release(branch.page)
   children(change.base, branch)
@@ -43,6 +67,14 @@ pub fn put_together(edit change: Transaction, contents: [Piece]) -> Branch {
   claim if succeeds { can_replace(contents, result) and result.pending_shift == 0 }
 
   span = pieces.span_of(contents) else panic("a page's pieces must be in order")
-  page = change.write(pieces.encode(contents))
+  page = write_page(edit change, contents)
   Branch { page, height: contents[0].height() + 1, pending_shift: 0, span }
+}
+
+fn read_page(snapshot: Snapshot, page: PageRef) -> List<Piece> {
+  pieces.decode(snapshot.read(page))
+}
+
+fn write_page(edit change: Transaction, contents: [Piece]) -> PageRef {
+  change.write(pieces.encode(contents))
 }

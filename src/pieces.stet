@@ -65,6 +65,11 @@ pub spec fn is_moved(before: Piece, after: Piece, offset: Int) -> Bool {
   }
 }
 
+pub spec fn are_moved(before: [Piece], after: [Piece], offset: Int) -> Bool {
+  after.size == before.size
+    and every at in 0..after.size { is_moved(before[at], after[at], offset) }
+}
+
 // A branch only notes the shift, however many cues are beneath it. It's none if a time would go out
 // of range.
 pub fn Piece.shifted(take self, offset: Offset) -> Piece? {
@@ -81,10 +86,7 @@ pub fn Piece.shifted(take self, offset: Offset) -> Piece? {
 }
 
 pub fn all_shifted(take pieces: List<Piece>, offset: Offset) -> List<Piece>? {
-  claim if result is some(moved) {
-    moved.size == (old pieces).size
-      and every at in 0..moved.size { is_moved((old pieces)[at], moved[at], offset) }
-  }
+  claim if result is some(moved) { are_moved(old pieces, moved, offset) }
 
   var shifted = List<Piece>()
   for piece in take pieces { shifted.push(try piece.shifted(offset)) }

@@ -1,0 +1,110 @@
+// The words that claims use for what a tree holds. Nothing here is built into the program.
+//
+// A proof can't see the disk. So a claim is about any `Pages` that agree with all that the call has
+// read and written, as those of the real file do.
+import ./branches
+import ./fields { PageRef }
+import ./pieces { Cue, Piece }
+import ./spans
+import ./texts { StoredText }
+
+// What's in a file's pages, once they're decoded.
+pub spec data Pages { tree: SpecMap<PageRef, List<Piece>> }
+
+pub spec fn Pages.pieces(self, page: PageRef) -> [Piece] { @tree.get(page) else [] }
+
+// Whether every page that has been read or written so far is as it is here.
+pub spec fn Pages.agree(self) -> Bool {
+  (every branches.read_page(_, page) returned stored { @pieces(page) == stored })
+    and (every branches.write_page(_, stored) returned page { @pieces(page) == stored })
+}
+
+// A cue, at the times that a query should show.
+pub spec data Entry { id: Int, start: Int, end: Int, text: StoredText }
+
+pub spec fn entry_of(cue: Cue) -> Entry {
+  Entry { id: cue.id, start: cue.period.start, end: cue.period.end, text: cue.text }
+}
+
+pub spec fn Entry.moved(self, offset: Int) -> Entry {
+  Entry { ..self, start: @start + offset, end: @end + offset }
+}
+
+// How many times a piece holds a cue, with every pending shift applied. A cue that's outside its
+// branch's span could be missed by a query, so it counts as lost.
+pub spec fn Pages.copies(self, piece: Piece, cue: Entry) -> Int {
+  @copies_within(Int(piece.height()), piece, cue)
+}
+
+spec fn Pages.copies_within(self, levels: Int, piece: Piece, cue: Entry) -> Int {
+  decreases max(levels, 0)
+  claim result >= 0
+
+  match piece {
+    :cue(stored) => Int(entry_of(stored) == cue)
+    :branch(branch) if levels > 0 and spans.covers(branch.span, cue.id, cue.start, cue.end) => {
+      @pieces(branch.page)
+        .sum(child => @copies_within(levels - 1, child, cue.moved(-branch.pending_shift)))
+    }
+    :branch(_) => 0
+  }
+}
+
+pub spec fn Pages.copies_in(self, run: [Piece], cue: Entry) -> Int {
+  run.sum(piece => @copies(piece, cue))
+}
+
+// Whether two runs hold just the same cues, at the same times.
+pub spec fn same_cues(one: [Piece], other: [Piece]) -> Bool {
+  every pages: Pages, cue: Entry {
+    if pages.agree() { pages.copies_in(one, cue) == pages.copies_in(other, cue) }
+  }
+}
+
+// Noting a shift on a piece moves every cue beneath it.
+pub proof fn moving_moves_cues(pages: Pages, before: Piece, after: Piece, offset: Int, cue: Entry) {
+  require pieces.is_moved(before, after, offset)
+  claim pages.copies(after, cue) == pages.copies(before, cue.moved(-offset))
+}
+
+pub proof fn moving_all_moves_cues(
+  pages: Pages,
+  before: [Piece],
+  after: [Piece],
+  offset: Int,
+  cue: Entry,
+) {
+  require pieces.are_moved(before, after, offset)
+  claim pages.copies_in(after, cue) == pages.copies_in(before, cue.moved(-offset))
+
+  if before.size > 0 {
+    last = before.size - 1
+    moving_moves_cues(pages, before[last], after[last], offset, cue)
+    moving_all_moves_cues(pages, before[..last], after[..last], offset, cue)
+  }
+}
+
+// A branch holds just the cues of its page's pieces, once they're given its pending shift.
+pub proof fn branch_holds_its_children(
+  pages: Pages,
+  branch: pieces.Branch,
+  children: [Piece],
+  cue: Entry,
+) {
+  require pieces.are_moved(pages.pieces(branch.page), children, branch.pending_shift)
+  require every child in children {
+    child.height() == branch.height - 1 and spans.encloses(branch.span, child.span())
+  }
+
+  claim pages.copies(:branch(branch), cue) == pages.copies_in(children, cue)
+
+  stored = pages.pieces(branch.page)
+  moving_all_moves_cues(pages, stored, children, branch.pending_shift, cue)
+  prove every at in 0..stored.size { stored[at].height() == branch.height - 1 } by {
+    prove stored[at].height() == children[at].height()
+  }
+
+  if not spans.covers(branch.span, cue.id, cue.start, cue.end) {
+    prove every child in children { pages.copies(child, cue) == 0 }
+  }
+}
