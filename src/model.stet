@@ -54,6 +54,10 @@ pub spec fn Pages.copies_in(self, run: [Piece], cue: Entry) -> Int {
   run.sum(piece => @copies(piece, cue))
 }
 
+pub spec fn copies_among(cues: [Cue], cue: Entry) -> Int {
+  cues.count(listed => entry_of(listed) == cue)
+}
+
 // Whether two runs hold just the same cues, at the same times.
 pub spec fn same_cues(one: [Piece], other: [Piece]) -> Bool {
   every pages: Pages, cue: Entry {

@@ -81,7 +81,7 @@ pub fn Span.shifted(self, offset: Offset) -> Span? {
 // What a search looks for.
 pub type Filter = overlapping(Period) | with_id(CueId)
 
-spec fn matches(filter: Filter, id: Int, start: Int, end: Int) -> Bool {
+pub spec fn matches(filter: Filter, id: Int, start: Int, end: Int) -> Bool {
   match filter {
     :overlapping(period) => max(start, period.start) < min(end, period.end)
     :with_id(wanted) => id == wanted
@@ -104,7 +104,7 @@ pub fn Filter.may_match(self, span: Span) -> Bool {
 // The cues that a change cuts out: those that start in a period, and if there's an id, have it.
 pub data Selection { starts: Period, id: CueId? = none }
 
-spec fn selects(selection: Selection, id: Int, start: Int) -> Bool {
+pub spec fn selects(selection: Selection, id: Int, start: Int) -> Bool {
   selection.starts.start <= start < selection.starts.end
     and (selection.id is none or selection.id is some(wanted) and wanted == id)
 }

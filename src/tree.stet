@@ -4,6 +4,7 @@
 // it to the builder.
 import ./branches
 import ./builder
+import ./model { Entry, Pages, copies_among }
 import ./pager { Snapshot, Transaction }
 import ./pieces { Branch, Cue, Piece }
 import ./runs { Cut }
@@ -15,19 +16,53 @@ pub data Tree { root: Branch? = none }
 
 pub fn Tree.count(self) -> Size { @root?.span.count else 0 }
 
+// How many times the tree holds a cue, with every pending shift applied.
+pub spec fn Tree.copies(self, pages: Pages, cue: Entry) -> Int {
+  if @root is some(root) { pages.copies(:branch(root), cue) } else { 0 }
+}
+
+spec fn is_wanted(filter: Filter, cue: Entry) -> Bool {
+  spans.matches(filter, cue.id, cue.start, cue.end)
+}
+
 // Returns the cues that match, in order of their starts.
 pub fn Tree.search(self, snapshot: Snapshot, filter: Filter) -> List<Cue> {
+  // Every cue that matches is listed as often as the tree holds it, and nothing else is.
+  claim every pages: Pages, cue: Entry {
+    if succeeds and pages.agree() {
+      copies_among(result, cue) == if is_wanted(filter, cue) { @copies(pages, cue) } else { 0 }
+    }
+  }
+
   var found = List<Cue>()
   if @root is some(root) { search_in(snapshot, :branch(root), filter, edit found) }
   found
 }
 
 fn search_in(snapshot: Snapshot, take piece: Piece, filter: Filter, edit found: List<Cue>) {
+  claim every pages: Pages, cue: Entry {
+    if succeeds and pages.agree() {
+      copies_among(found, cue) - copies_among(old found, cue)
+        == if is_wanted(filter, cue) { pages.copies(old piece, cue) } else { 0 }
+    }
+  }
+
   if not filter.may_match(piece.span()) { return }
   match take piece {
     :cue(cue) => found.push(cue)
-    :branch(branch) => for child in take branches.children(snapshot, branch) {
-      search_in(snapshot, child, filter, edit found)
+    :branch(branch) => {
+      children = branches.children(snapshot, branch)
+      spec all = children
+      for at, child in take children {
+        invariant every pages: Pages, cue: Entry {
+          if pages.agree() {
+            copies_among(found, cue) - copies_among(old found, cue)
+              == if is_wanted(filter, cue) { pages.copies_in(all[..at], cue) } else { 0 }
+          }
+        }
+
+        search_in(snapshot, child, filter, edit found)
+      }
     }
   }
 }
