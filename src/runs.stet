@@ -1,5 +1,6 @@
 // Cutting and merging runs. A run is a list of pieces in order, whose heights may differ.
 import ./branches
+import ./model { Entry, Pages, same_cues }
 import ./pager { Transaction }
 import ./pieces { Piece, cue_count, in_order }
 import ./spans { Selection, Span }
@@ -23,10 +24,21 @@ pub fn cut(edit change: Transaction, take run: List<Piece>, selection: Selection
     result.rest.all(piece => selection.share_of(piece.span()) == :nothing)
   }
 
+  // Each cue ends up on one side, and that's the side that the selection says.
+  claim every pages: Pages, cue: Entry {
+    if succeeds and pages.agree() {
+      copies = pages.copies_in(old run, cue)
+      is_selected = spans.selects(selection, cue.id, cue.start)
+      pages.copies_in(result.selected, cue) == (if is_selected { copies } else { 0 })
+        and pages.copies_in(result.rest, cue) == (if is_selected { 0 } else { copies })
+    }
+  }
+
   var input = Queue.of(run), selected = List<Piece>(), rest = List<Piece>()
   while input.next_span() is some(span) {
     invariant cue_count(selected) + cue_count(rest) + input.count() == cue_count(old run)
     invariant comes_before(selected, input) and comes_before(rest, input)
+    invariant same_cues(selected + rest + input.reversed, old run)
 
     match selection.share_of(span) {
       :all => input.move_next(edit selected)
@@ -50,13 +62,14 @@ pub fn merge(
     cue_count(result) == cue_count(old one) + cue_count(old other)
   }
 
-  claim if succeeds { in_order(result) }
+  claim if succeeds { in_order(result) and same_cues(result, old one + old other) }
 
   var left = Queue.of(one), right = Queue.of(other), merged = List<Piece>()
   loop {
     invariant cue_count(merged) + left.count() + right.count()
       == cue_count(old one) + cue_count(old other)
     invariant comes_before(merged, left) and comes_before(merged, right)
+    invariant same_cues(merged + left.reversed + right.reversed, old one + old other)
 
     match (left.next_span(), right.next_span()) {
       (none, none) => return merged
@@ -89,7 +102,7 @@ spec fn comes_before(done: [Piece], queue: Queue) -> Bool {
 
 fn Queue.of(take run: List<Piece>) -> Queue {
   proved require in_order(run)
-  claim result.count() == cue_count(old run)
+  claim result.count() == cue_count(old run) and same_cues(result.reversed, old run)
 
   run.reverse()
   Queue { reversed: run }
@@ -107,6 +120,8 @@ fn Queue.expand_next(edit self, edit change: Transaction) {
   claim if succeeds {
     @count() == (old self).count() and @first_start() >= (old self).first_start()
   }
+
+  claim if succeeds { same_cues(@reversed, old @reversed) }
 
   some(:branch(branch)) = @reversed.pop() else panic("only a branch has to be divided")
   var children = branches.take_apart(edit change, branch)
