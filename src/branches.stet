@@ -2,14 +2,15 @@
 import ./fields { PageRef, damaged }
 import ./model { Entry, Pages, same_cues }
 import ./pager { Snapshot, Transaction }
-import ./pieces { Branch, Piece, are_moved, cue_count, in_order }
+import ./pieces { Branch, Piece, are_moved, cue_count, have_height, in_order }
 import ./spans
 
 // Whether these pieces can stand in a run in place of the branch.
 pub spec fn can_replace(contents: [Piece], branch: Branch) -> Bool {
   in_order(contents)
     and cue_count(contents) == branch.span.count
-    and every piece in contents { spans.encloses(branch.span, piece.span()) }
+    and (every piece in contents { spans.encloses(branch.span, piece.span()) })
+    and have_height(contents, branch.height - 1)
 }
 
 // The pieces in a branch's page, with its pending shift pushed down to them. This is the only way
@@ -41,9 +42,7 @@ pub fn children(snapshot: Snapshot, branch: Branch) -> List<Piece> {
 // It's none unless the pieces are just what the branch says.
 fn pushed_down(take stored: List<Piece>, branch: Branch) -> List<Piece>? {
   claim if result is some(contents) {
-    can_replace(contents, branch)
-      and are_moved(old stored, contents, branch.pending_shift)
-      and every piece in contents { piece.height() == branch.height - 1 }
+    can_replace(contents, branch) and are_moved(old stored, contents, branch.pending_shift)
   }
 
   if stored.any(piece => piece.height() != branch.height - 1) { return none }
@@ -64,11 +63,22 @@ pub fn take_apart(edit change: Transaction, branch: Branch) -> List<Piece> {
 
 // Writes one or more pieces of the same height to a new page.
 pub fn put_together(edit change: Transaction, contents: [Piece]) -> Branch {
+  proved require contents.is_empty() or have_height(contents, Int(contents[0].height()))
   claim if succeeds { can_replace(contents, result) and result.pending_shift == 0 }
+  claim if succeeds { same_cues(contents, [:branch(result)]) }
 
   span = pieces.span_of(contents) else panic("a page's pieces must be in order")
   page = write_page(edit change, contents)
-  Branch { page, height: contents[0].height() + 1, pending_shift: 0, span }
+  branch = Branch { page, height: contents[0].height() + 1, pending_shift: 0, span }
+  prove every pages: Pages, cue: Entry {
+    if pages.agree() {
+      pages.copies(:branch(branch), cue) == pages.copies_in(contents, cue)
+    }
+  } by {
+    model.branch_holds_its_children(pages, branch, contents, cue)
+  }
+
+  branch
 }
 
 fn read_page(snapshot: Snapshot, page: PageRef) -> List<Piece> {

@@ -41,6 +41,10 @@ pub spec fn in_order(pieces: [Piece]) -> Bool {
   }
 }
 
+pub spec fn have_height(pieces: [Piece], height: Int) -> Bool {
+  every piece in pieces { piece.height() == height }
+}
+
 // Whether `after` is `before` with its times moved by `offset`, and nothing else changed.
 pub spec fn is_moved(before: Piece, after: Piece, offset: Int) -> Bool {
   match (before, after) {
