@@ -4,7 +4,7 @@
 // it to the builder.
 import ./branches
 import ./builder
-import ./model { Entry, Pages, copies_among }
+import ./model { Entry, Pages, copies_among, same_cues }
 import ./pager { Snapshot, Transaction }
 import ./pieces { Branch, Cue, Piece }
 import ./runs { Cut }
@@ -68,17 +68,48 @@ fn search_in(snapshot: Snapshot, take piece: Piece, filter: Filter, edit found: 
 }
 
 pub fn Tree.add(edit self, edit change: Transaction, take cues: List<Cue>) {
-  cues.sort_by_int(cue => cue.period.start)
-  var added = List<Piece>()
-  for cue in take cues { added.push(:cue(cue)) }
+  claim every pages: Pages, cue: Entry {
+    if succeeds and pages.agree() {
+      @copies(pages, cue) == (old self).copies(pages, cue) + copies_among(old cues, cue)
+    }
+  }
+
+  added = sorted_run(cues)
   existing = @take_apart(edit change)
   merged = runs.merge(edit change, existing, added)
   @root = builder.build(edit change, merged)
 }
 
+fn sorted_run(take cues: List<Cue>) -> List<Piece> {
+  claim pieces.in_order(result)
+  claim every pages: Pages, cue: Entry {
+    pages.copies_in(result, cue) == copies_among(old cues, cue)
+  }
+
+  cues.sort_by_int(cue => cue.period.start)
+  spec sorted = cues
+  var run = List<Piece>()
+  for at, next in take cues {
+    invariant run.size == at and every i in 0..at { run[i] == :cue(sorted[i]) }
+    invariant every pages: Pages, cue: Entry {
+      pages.copies_in(run, cue) == copies_among(sorted[..at], cue)
+    }
+
+    run.push(:cue(next))
+  }
+
+  run
+}
+
 pub data NoSuchCue { id: CueId }
 
 pub fn Tree.remove(edit self, edit change: Transaction, id: CueId) {
+  claim every pages: Pages, cue: Entry {
+    if succeeds and pages.agree() {
+      @copies(pages, cue) == if cue.id == id { 0 } else { (old self).copies(pages, cue) }
+    }
+  }
+
   // Ids aren't in order, so a search may try many branches. Knowing the start spares the cut from
   // rewriting them all.
   [cue] = @search(change.base, :with_id(id)) else fail NoSuchCue { id }
@@ -95,16 +126,48 @@ pub data OutOfTime {}
 
 // Moves the cues that start in a range, and returns how many there were.
 pub fn Tree.shift(edit self, edit change: Transaction, starts: Period, offset: Offset) -> Int {
+  // The cues that are now at some times are those that stayed there, and those that were moved
+  // there.
+  claim every pages: Pages, cue: Entry {
+    if succeeds and pages.agree() {
+      origin = cue.moved(-offset)
+      stayed = if starts.start <= cue.start < starts.end {
+        0
+      } else {
+        (old self).copies(pages, cue)
+      }
+
+      arrived = if starts.start <= origin.start < starts.end {
+        (old self).copies(pages, origin)
+      } else {
+        0
+      }
+
+      @copies(pages, cue) == stayed + arrived
+    }
+  }
+
   whole = @take_apart(edit change)
   Cut { selected, rest } = runs.cut(edit change, whole, Selection { starts })
   count = selected.sum(piece => piece.span().count)
+  spec unmoved = selected
   moved = pieces.all_shifted(selected, offset) else fail OutOfTime {}
+  prove every pages: Pages, cue: Entry {
+    pages.copies_in(moved, cue) == pages.copies_in(unmoved, cue.moved(-offset))
+  } by {
+    model.moving_all_moves_cues(pages, unmoved, moved, offset, cue)
+  }
+
   merged = runs.merge(edit change, rest, moved)
   @root = builder.build(edit change, merged)
   count
 }
 
 fn Tree.take_apart(self, edit change: Transaction) -> List<Piece> {
+  claim if succeeds {
+    pieces.in_order(result) and same_cues(result, builder.as_run(@root))
+  }
+
   root = @root else return []
   branches.take_apart(edit change, root)
 }
