@@ -7,24 +7,47 @@ import ./fields { PageRef }
 import ./pieces { Cue, Piece }
 import ./spans
 import ./texts { StoredText }
+import ./times { Period }
 
 // What's in a file's pages, once they're decoded.
-pub spec data Pages { tree: SpecMap<PageRef, List<Piece>> }
+pub spec data Pages {
+  tree: SpecMap<PageRef, List<Piece>>,
+  texts: SpecMap<PageRef, List<u8>>,  // from this page of a text to its end
+}
 
 pub spec fn Pages.pieces(self, page: PageRef) -> [Piece] { @tree.get(page) else [] }
+
+pub spec fn Pages.text_from(self, first: PageRef?) -> [u8] {
+  if first is some(page) { @texts.get(page) else [] } else { [] }
+}
+
+pub spec fn Pages.text(self, stored: StoredText) -> [u8] {
+  match stored {
+    :in_leaf(text) => text.bytes
+    :chained(page) => @text_from(page)
+  }
+}
+
+spec fn Pages.has_part(self, page: PageRef, next: PageRef?, part: [u8]) -> Bool {
+  @text_from(page) == part + @text_from(next)
+}
 
 // Whether every page that has been read or written so far is as it is here.
 pub spec fn Pages.agree(self) -> Bool {
   (every branches.read_page(_, page) returned stored { @pieces(page) == stored })
     and (every branches.write_page(_, stored) returned page { @pieces(page) == stored })
+    and (every texts.read_part(_, page) returned link { @has_part(page, link.next, link.payload) })
+    and (every texts.write_part(_, next, part) returned page { @has_part(page, next, part) })
 }
 
-// A cue, at the times that a query should show.
-pub spec data Entry { id: Int, start: Int, end: Int, text: StoredText }
+// A cue, as a query should show it.
+pub spec data Entry { id: Int, start: Int, end: Int, text: List<u8> }
 
-pub spec fn entry_of(cue: Cue) -> Entry {
-  Entry { id: cue.id, start: cue.period.start, end: cue.period.end, text: cue.text }
+pub spec fn entry(id: Int, period: Period, text: [u8]) -> Entry {
+  Entry { id, start: period.start, end: period.end, text }
 }
+
+pub spec fn Pages.entry_of(self, cue: Cue) -> Entry { entry(cue.id, cue.period, @text(cue.text)) }
 
 pub spec fn Entry.moved(self, offset: Int) -> Entry {
   Entry { ..self, start: @start + offset, end: @end + offset }
@@ -41,7 +64,7 @@ spec fn Pages.copies_within(self, levels: Int, piece: Piece, cue: Entry) -> Int 
   claim result >= 0
 
   match piece {
-    :cue(stored) => Int(entry_of(stored) == cue)
+    :cue(stored) => Int(@entry_of(stored) == cue)
     :branch(branch) if levels > 0 and spans.covers(branch.span, cue.id, cue.start, cue.end) => {
       @pieces(branch.page)
         .sum(child => @copies_within(levels - 1, child, cue.moved(-branch.pending_shift)))
@@ -54,8 +77,8 @@ pub spec fn Pages.copies_in(self, run: [Piece], cue: Entry) -> Int {
   run.sum(piece => @copies(piece, cue))
 }
 
-pub spec fn copies_among(cues: [Cue], cue: Entry) -> Int {
-  cues.count(listed => entry_of(listed) == cue)
+pub spec fn Pages.copies_among(self, cues: [Cue], cue: Entry) -> Int {
+  cues.count(listed => @entry_of(listed) == cue)
 }
 
 // Whether two runs hold just the same cues, at the same times.

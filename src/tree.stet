@@ -4,7 +4,7 @@
 // it to the builder.
 import ./branches
 import ./builder
-import ./model { Entry, Pages, copies_among, same_cues }
+import ./model { Entry, Pages, same_cues }
 import ./pager { Snapshot, Transaction }
 import ./pieces { Branch, Cue, Piece }
 import ./runs { Cut }
@@ -30,7 +30,8 @@ pub fn Tree.search(self, snapshot: Snapshot, filter: Filter) -> List<Cue> {
   // Every cue that matches is listed as often as the tree holds it, and nothing else is.
   claim every pages: Pages, cue: Entry {
     if succeeds and pages.agree() {
-      copies_among(result, cue) == if is_wanted(filter, cue) { @copies(pages, cue) } else { 0 }
+      pages.copies_among(result, cue)
+        == if is_wanted(filter, cue) { @copies(pages, cue) } else { 0 }
     }
   }
 
@@ -42,7 +43,7 @@ pub fn Tree.search(self, snapshot: Snapshot, filter: Filter) -> List<Cue> {
 fn search_in(snapshot: Snapshot, take piece: Piece, filter: Filter, edit found: List<Cue>) {
   claim every pages: Pages, cue: Entry {
     if succeeds and pages.agree() {
-      copies_among(found, cue) - copies_among(old found, cue)
+      pages.copies_among(found, cue) - pages.copies_among(old found, cue)
         == if is_wanted(filter, cue) { pages.copies(old piece, cue) } else { 0 }
     }
   }
@@ -56,7 +57,7 @@ fn search_in(snapshot: Snapshot, take piece: Piece, filter: Filter, edit found: 
       for at, child in take children {
         invariant every pages: Pages, cue: Entry {
           if pages.agree() {
-            copies_among(found, cue) - copies_among(old found, cue)
+            pages.copies_among(found, cue) - pages.copies_among(old found, cue)
               == if is_wanted(filter, cue) { pages.copies_in(all[..at], cue) } else { 0 }
           }
         }
@@ -70,7 +71,7 @@ fn search_in(snapshot: Snapshot, take piece: Piece, filter: Filter, edit found: 
 pub fn Tree.add(edit self, edit change: Transaction, take cues: List<Cue>) {
   claim every pages: Pages, cue: Entry {
     if succeeds and pages.agree() {
-      @copies(pages, cue) == (old self).copies(pages, cue) + copies_among(old cues, cue)
+      @copies(pages, cue) == (old self).copies(pages, cue) + pages.copies_among(old cues, cue)
     }
   }
 
@@ -83,7 +84,7 @@ pub fn Tree.add(edit self, edit change: Transaction, take cues: List<Cue>) {
 fn sorted_run(take cues: List<Cue>) -> List<Piece> {
   claim pieces.in_order(result)
   claim every pages: Pages, cue: Entry {
-    pages.copies_in(result, cue) == copies_among(old cues, cue)
+    pages.copies_in(result, cue) == pages.copies_among(old cues, cue)
   }
 
   cues.sort_by_int(cue => cue.period.start)
@@ -92,7 +93,7 @@ fn sorted_run(take cues: List<Cue>) -> List<Piece> {
   for at, next in take cues {
     invariant run.size == at and every i in 0..at { run[i] == :cue(sorted[i]) }
     invariant every pages: Pages, cue: Entry {
-      pages.copies_in(run, cue) == copies_among(sorted[..at], cue)
+      pages.copies_in(run, cue) == pages.copies_among(sorted[..at], cue)
     }
 
     run.push(:cue(next))
