@@ -18,6 +18,22 @@ claim before io.File.read_exact(_, _, _) { io.File.lock returned _ }
 claim before io.File.write_at(_, _, _) { io.File.lock(shared: false) returned _ }
 claim never uses io.File.unlock
 
+// The file is only changed by way of functions whose claims say where they may write.
+claim never uses io.File.resize except [pager.recover]
+
+claim never uses files except [
+  files.read,
+  io.save_new,
+  io.open_to_write,
+  io.File.lock,
+  io.File.resize,
+  io.File.sync,
+  io.sync_parent,
+  pager.write_header,
+  pager.Transaction.write,
+  pager.Transaction.write_free_list,
+]
+
 // Keeps subtitle cues in a file. A time is [[HOURS:]MINUTES:]SECONDS[.FRACTION]. A period includes
 // its start but not its end, which may be the word "end".
 data Options { file: cli.File, command: Command }

@@ -3,7 +3,9 @@
 // A proof can't see the disk. So a claim is about any `Pages` that agree with all that the call has
 // read and written, as those of the real file do.
 import ./branches
-import ./fields { PageRef }
+import ./fields { PageNumber, PageRef }
+import ./header { Header }
+import ./pager
 import ./pieces { Cue, Piece }
 import ./spans
 import ./texts { StoredText }
@@ -12,7 +14,8 @@ import ./times { Period }
 // What's in a file's pages, once they're decoded.
 pub spec data Pages {
   tree: SpecMap<PageRef, List<Piece>>,
-  texts: SpecMap<PageRef, List<u8>>,  // from this page of a text to its end
+  texts: SpecMap<PageRef, List<u8>>,         // from this page of a text to its end
+  free: SpecMap<PageRef, List<PageNumber>>,  // from this page of the free list to its end
 }
 
 pub spec fn Pages.pieces(self, page: PageRef) -> [Piece] { @tree.get(page) else [] }
@@ -32,12 +35,28 @@ spec fn Pages.has_part(self, page: PageRef, next: PageRef?, part: [u8]) -> Bool 
   @text_from(page) == part + @text_from(next)
 }
 
+pub spec fn Pages.free_from(self, first: PageRef?) -> [PageNumber] {
+  if first is some(page) { @free.get(page) else [] } else { [] }
+}
+
+spec fn Pages.has_free_part(self, page: PageRef, next: PageRef?, part: [PageNumber]) -> Bool {
+  @free_from(page) == part + @free_from(next)
+}
+
+// How many times a revision offers a page for writing: in its free list, or by ending before it.
+pub spec fn Pages.times_free(self, revision: Header, number: PageNumber) -> Int {
+  @free_from(revision.free_list).count_of(number) + Int(number > revision.page_count)
+}
+
 // Whether every page that has been read or written so far is as it is here.
 pub spec fn Pages.agree(self) -> Bool {
   (every branches.read_page(_, page) returned stored { @pieces(page) == stored })
     and (every branches.write_page(_, stored) returned page { @pieces(page) == stored })
     and (every texts.read_part(_, page) returned link { @has_part(page, link.next, link.payload) })
     and (every texts.write_part(_, next, part) returned page { @has_part(page, next, part) })
+    and (every pager.Snapshot.read_free_list(_, page) returned part {
+      @has_free_part(page, part.next, part.free)
+    })
 }
 
 // A cue, as a query should show it.

@@ -11,6 +11,7 @@ import io
 import ./fields { PageNumber, PageRef, damaged }
 import ./header { Header, PageCount, PageSize, Root, header_size }
 import ./links
+import ./model { Pages }
 
 // Each copy has a disk block to itself.
 table HeaderCopy | offset: Int {
@@ -34,6 +35,38 @@ pub type Transaction {
   reusable: List<PageNumber> = [],  // free in the base revision, and not yet written
   released: List<PageNumber> = [],  // free only once this change is committed
   pages_written: Int = 0,
+}
+  // A change starts out able to write just the pages that are free in its base, and no step adds to
+  // those. So a page that it releases stays as it is until the commit.
+  claim every method {
+    @base.header == old @base.header and every pages: Pages, number: PageNumber {
+      if pages.agree() {
+        @times_writable(pages, number) <= (old self).times_writable(pages, number)
+      }
+    }
+  }
+
+// How many times the change could still be given this page to write.
+pub spec fn Transaction.times_writable(self, pages: Pages, number: PageNumber) -> Int {
+  @reusable.count_of(number)
+    + pages.free_from(@unread_free_list).count_of(number)
+    + Int(number > @page_count)
+}
+
+spec fn Transaction.may_write(self, number: PageNumber) -> Bool {
+  every pages: Pages {
+    if pages.agree() { @times_writable(pages, number) > 0 }
+  }
+}
+
+// Whether the change has used up these pages since it was as `before`, and no others.
+spec fn Transaction.has_taken(self, before: Transaction, taken: [PageNumber]) -> Bool {
+  every pages: Pages, number: PageNumber {
+    if pages.agree() {
+      @times_writable(pages, number) + taken.count_of(number)
+        == before.times_writable(pages, number)
+    }
+  }
 }
 
 // Fails if something already has that name.
@@ -87,6 +120,12 @@ fn open_if_writable(path: Path) -> io.File? {
 
 // Waits for the file's other users, and keeps them out.
 pub fn begin(path: Path) -> Transaction {
+  claim every pages: Pages, number: PageNumber {
+    if succeeds {
+      result.times_writable(pages, number) == pages.times_free(result.base.header, number)
+    }
+  }
+
   base = recover(io.open_to_write(path, create: false))
 
   // Whoever made the file may have been killed before its name was synced.
@@ -142,6 +181,8 @@ fn read_header(file: io.File, place: HeaderCopy) -> Header? {
 }
 
 fn write_header(file: io.File, place: HeaderCopy, contents: Header) {
+  claim before io.File.write_at(_, at, bytes) { at + bytes.size <= first_page_offset }
+
   file.write_at(place.offset, contents.encode())
 }
 
@@ -187,12 +228,23 @@ pub fn Transaction.page_size(self) -> PageSize { @base.header.page_size }
 
 // Writes a new page, which can be read back through `base` at once.
 pub fn Transaction.write(edit self, take contents: List<u8>) -> PageRef {
+  claim before Transaction.write_to(_, number, _) { (old self).may_write(number) }
+  claim if succeeds { @has_taken(old self, [result.number]) }
+
   number = @allocate()
   @write_to(number, contents)
 }
 
 fn Transaction.write_to(edit self, number: PageNumber, take contents: List<u8>) -> PageRef {
   require contents.size <= @page_size()
+
+  // The write covers just this page, and so never a header or a neighbor.
+  claim before io.File.write_at(_, at, bytes) {
+    size = (old self).base.header.page_size
+    at == first_page_offset + (number - 1) * size and bytes.size == size
+  }
+
+  claim if succeeds { result.number == number }
 
   contents.grow_to(@page_size(), 0)
   @base.file.write_at(page_offset(@page_size(), number), contents)
@@ -204,7 +256,11 @@ fn Transaction.write_to(edit self, number: PageNumber, take contents: List<u8>) 
 pub fn Transaction.release(edit self, page: PageRef) { @released.push(page.number) }
 
 fn Transaction.allocate(edit self) -> PageNumber {
+  claim if succeeds { @has_taken(old self, [result]) }
+
   while @reusable.is_empty() {
+    invariant @has_taken(old self, [])
+
     page = @unread_free_list else break
     FreeListPage { free, next } = @base.read_free_list(page)
     (@reusable, @unread_free_list) = (free, next)
@@ -219,11 +275,17 @@ fn Transaction.allocate(edit self) -> PageNumber {
 
 // Puts the pages that are left over in front of the part of the free list that wasn't read.
 fn Transaction.write_free_list(edit self) -> PageRef? {
+  claim before Transaction.write_to(_, number, _) { (old self).may_write(number) }
+
   per_page = links.capacity(@page_size()) / page_number_size
 
   // Taking a page for the list changes what it has to hold, so take them all first.
   var holders = List<PageNumber>()
-  while holders.size * per_page < @reusable.size + @released.size { holders.push(@allocate()) }
+  while holders.size * per_page < @reusable.size + @released.size {
+    invariant @has_taken(old self, holders)
+
+    holders.push(@allocate())
+  }
 
   // Only the first page is partly full, and the next change rewrites that one.
   var free = @reusable + @released, head = @unread_free_list
@@ -246,6 +308,7 @@ pub fn Transaction.commit(take self, root: Root) -> Receipt {
       and after io.File.write_at(_, _, _) returned _ { io.File.sync returned _ }
   }
 
+  claim before Transaction.write_to(_, number, _) { (old self).may_write(number) }
   claim if succeeds { publish returned _ }
   claim if succeeds { result.revision == (old self).base.header.revision + 1 }
   claim if fails and publish called { fails InDoubt }
