@@ -14,8 +14,9 @@ import ./times { Period }
 // What's in a file's pages, once they're decoded.
 pub spec data Pages {
   tree: SpecMap<PageRef, List<Piece>>,
-  texts: SpecMap<PageRef, List<u8>>,         // from this page of a text to its end
-  free: SpecMap<PageRef, List<PageNumber>>,  // from this page of the free list to its end
+  texts: SpecMap<PageRef, List<u8>>,           // from this page of a text to its end
+  free: SpecMap<PageRef, List<PageNumber>>,    // from this page of the free list to its end
+  chains: SpecMap<PageRef, List<PageNumber>>,  // the pages that either takes up, from this one on
 }
 
 pub spec fn Pages.pieces(self, page: PageRef) -> [Piece] { @tree.get(page) else [] }
@@ -31,8 +32,16 @@ pub spec fn Pages.text(self, stored: StoredText) -> [u8] {
   }
 }
 
+pub spec fn Pages.chain_from(self, first: PageRef?) -> [PageNumber] {
+  if first is some(page) { @chains.get(page) else [] } else { [] }
+}
+
+spec fn Pages.links(self, page: PageRef, next: PageRef?) -> Bool {
+  @chain_from(page) == [page.number] + @chain_from(next)
+}
+
 spec fn Pages.has_part(self, page: PageRef, next: PageRef?, part: [u8]) -> Bool {
-  @text_from(page) == part + @text_from(next)
+  @links(page, next) and @text_from(page) == part + @text_from(next)
 }
 
 pub spec fn Pages.free_from(self, first: PageRef?) -> [PageNumber] {
@@ -40,12 +49,18 @@ pub spec fn Pages.free_from(self, first: PageRef?) -> [PageNumber] {
 }
 
 spec fn Pages.has_free_part(self, page: PageRef, next: PageRef?, part: [PageNumber]) -> Bool {
-  @free_from(page) == part + @free_from(next)
+  @links(page, next) and @free_from(page) == part + @free_from(next)
 }
 
 // How many times a revision offers a page for writing: in its free list, or by ending before it.
 pub spec fn Pages.times_free(self, revision: Header, number: PageNumber) -> Int {
   @free_from(revision.free_list).count_of(number) + Int(number > revision.page_count)
+}
+
+// How many times a revision lists a page as one that the index has no use for. That includes the
+// pages that hold the free list itself.
+pub spec fn Pages.times_spare(self, revision: Header, number: PageNumber) -> Int {
+  @times_free(revision, number) + @chain_from(revision.free_list).count_of(number)
 }
 
 // Whether every page that has been read or written so far is as it is here.
@@ -54,6 +69,9 @@ pub spec fn Pages.agree(self) -> Bool {
     and (every branches.write_page(_, stored) returned page { @pieces(page) == stored })
     and (every texts.read_part(_, page) returned link { @has_part(page, link.next, link.payload) })
     and (every texts.write_part(_, next, part) returned page { @has_part(page, next, part) })
+    and (every pager.Transaction.write_free_part(_, _, next, part) returned page {
+      @has_free_part(page, next, part)
+    })
     and (every pager.Snapshot.read_free_list(_, page) returned part {
       @has_free_part(page, part.next, part.free)
     })

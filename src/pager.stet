@@ -53,6 +53,13 @@ pub spec fn Transaction.times_writable(self, pages: Pages, number: PageNumber) -
     + Int(number > @page_count)
 }
 
+// How many times the next revision would list this page as spare, if it were committed now.
+pub spec fn Transaction.times_spare(self, pages: Pages, number: PageNumber) -> Int {
+  @times_writable(pages, number)
+    + @released.count_of(number)
+    + pages.chain_from(@unread_free_list).count_of(number)
+}
+
 spec fn Transaction.may_write(self, number: PageNumber) -> Bool {
   every pages: Pages {
     if pages.agree() { @times_writable(pages, number) > 0 }
@@ -60,11 +67,12 @@ spec fn Transaction.may_write(self, number: PageNumber) -> Bool {
 }
 
 // Whether the change has used up these pages since it was as `before`, and no others.
-spec fn Transaction.has_taken(self, before: Transaction, taken: [PageNumber]) -> Bool {
+pub spec fn Transaction.has_taken(self, before: Transaction, taken: [PageNumber]) -> Bool {
   every pages: Pages, number: PageNumber {
     if pages.agree() {
-      @times_writable(pages, number) + taken.count_of(number)
-        == before.times_writable(pages, number)
+      uses = taken.count_of(number)
+      @times_writable(pages, number) + uses == before.times_writable(pages, number)
+        and @times_spare(pages, number) + uses == before.times_spare(pages, number)
     }
   }
 }
@@ -123,6 +131,7 @@ pub fn begin(path: Path) -> Transaction {
   claim every pages: Pages, number: PageNumber {
     if succeeds {
       result.times_writable(pages, number) == pages.times_free(result.base.header, number)
+        and result.times_spare(pages, number) == pages.times_spare(result.base.header, number)
     }
   }
 
@@ -277,6 +286,16 @@ fn Transaction.allocate(edit self) -> PageNumber {
 fn Transaction.write_free_list(edit self) -> PageRef? {
   claim before Transaction.write_to(_, number, _) { (old self).may_write(number) }
 
+  // No page is dropped from the list or put in it twice.
+  claim every pages: Pages, number: PageNumber {
+    if succeeds and pages.agree() {
+      pages.free_from(result).count_of(number)
+          + pages.chain_from(result).count_of(number)
+          + Int(number > @page_count)
+        == (old self).times_spare(pages, number)
+    }
+  }
+
   per_page = links.capacity(@page_size()) / page_number_size
 
   // Taking a page for the list changes what it has to hold, so take them all first.
@@ -289,13 +308,33 @@ fn Transaction.write_free_list(edit self) -> PageRef? {
 
   // Only the first page is partly full, and the next change rewrites that one.
   var free = @reusable + @released, head = @unread_free_list
-  for holder in holders {
-    var payload = List<u8>()
-    for number in free.split_off(max(free.size - per_page, 0)) { payload.put_le32(u32(number)) }
-    head = @write_to(holder, links.encode(head, payload))
+  for done, holder in holders {
+    invariant free.size <= (holders.size - done) * per_page
+    invariant every pages: Pages, number: PageNumber {
+      if pages.agree() {
+        (free + holders[done..] + pages.free_from(head) + pages.chain_from(head)).count_of(number)
+            + Int(number > @page_count)
+          == (old self).times_spare(pages, number)
+      }
+    }
+
+    head = @write_free_part(holder, head, free.split_off(max(free.size - per_page, 0)))
   }
 
   head
+}
+
+fn Transaction.write_free_part(
+  edit self,
+  holder: PageNumber,
+  next: PageRef?,
+  part: [PageNumber],
+) -> PageRef {
+  claim if succeeds { result.number == holder }
+
+  var payload = List<u8>()
+  for number in part { payload.put_le32(u32(number)) }
+  @write_to(holder, links.encode(next, payload))
 }
 
 pub data Receipt { revision: Size, pages_written: Int }
@@ -309,6 +348,14 @@ pub fn Transaction.commit(take self, root: Root) -> Receipt {
   }
 
   claim before Transaction.write_to(_, number, _) { (old self).may_write(number) }
+  claim before publish(_, next) {
+    next.root == root and every pages: Pages, number: PageNumber {
+      if pages.agree() {
+        pages.times_spare(next, number) == (old self).times_spare(pages, number)
+      }
+    }
+  }
+
   claim if succeeds { publish returned _ }
   claim if succeeds { result.revision == (old self).base.header.revision + 1 }
   claim if fails and publish called { fails InDoubt }
