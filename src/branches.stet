@@ -1,6 +1,6 @@
 // Going from a branch to the pieces in its page, and back.
-import ./fields { PageRef, damaged }
-import ./model { Entry, Pages, same_cues }
+import ./fields { PageNumber, PageRef, damaged }
+import ./model { Entry, Pages, same_cues, same_pages }
 import ./pager { Snapshot, Transaction }
 import ./pieces { Branch, Piece, are_moved, cue_count, have_height, in_order }
 import ./spans
@@ -57,15 +57,31 @@ pub fn take_apart(edit change: Transaction, branch: Branch) -> List<Piece> {
     can_replace(result, branch) and same_cues(result, [:branch(branch)])
   }
 
+  claim if succeeds { same_pages(change, result, old change, [:branch(branch)]) }
+
   change.release(branch.page)
-  children(change.base, branch)
+  contents = children(change.base, branch)
+  prove every pages: Pages, number: PageNumber {
+    if pages.agree() {
+      pages.uses(:branch(branch), number)
+        == Int(branch.page.number == number) + pages.uses_in(contents, number)
+    }
+  } by {
+    model.branch_uses_its_page(pages, branch, contents, number)
+  }
+
+  contents
 }
 
 // Writes one or more pieces of the same height to a new page.
 pub fn put_together(edit change: Transaction, contents: [Piece]) -> Branch {
   proved require contents.is_empty() or have_height(contents, Int(contents[0].height()))
-  claim if succeeds { can_replace(contents, result) and result.pending_shift == 0 }
+  claim if succeeds {
+    can_replace(contents, result) and result.pending_shift == 0 and not contents.is_empty()
+  }
+
   claim if succeeds { same_cues(contents, [:branch(result)]) }
+  claim if succeeds { same_pages(change, [:branch(result)], old change, contents) }
 
   span = pieces.span_of(contents) else panic("a page's pieces must be in order")
   page = write_page(edit change, contents)
@@ -76,6 +92,15 @@ pub fn put_together(edit change: Transaction, contents: [Piece]) -> Branch {
     }
   } by {
     model.branch_holds_its_children(pages, branch, contents, cue)
+  }
+
+  prove every pages: Pages, number: PageNumber {
+    if pages.agree() {
+      pages.uses(:branch(branch), number)
+        == Int(page.number == number) + pages.uses_in(contents, number)
+    }
+  } by {
+    model.branch_uses_its_page(pages, branch, contents, number)
   }
 
   branch

@@ -4,8 +4,9 @@
 // All leaves are at the same depth, and every page but the root is at least a third full. A branch
 // is kept whole unless the pieces next to it are too few to make a page of their own.
 import ./branches
+import ./fields { PageNumber }
 import ./header { PageSize }
-import ./model { Entry, Pages, same_cues }
+import ./model { Entry, Pages, same_cues, same_pages }
 import ./pager { Transaction }
 import ./pieces { Branch, Piece, have_height }
 
@@ -61,19 +62,39 @@ spec fn Builder.copies(self, pages: Pages, cue: Entry) -> Int {
   @levels.sum(level => pages.copies_in(level.waiting, cue))
 }
 
-// Whether it holds just what it did before, and the added pieces' cues.
-spec fn Builder.holds(self, before: Builder, added: [Piece]) -> Bool {
-  every pages: Pages, cue: Entry {
+spec fn Builder.uses(self, pages: Pages, number: PageNumber) -> Int {
+  @levels.sum(level => pages.uses_in(level.waiting, number))
+}
+
+// Whether it has just the cues that it had and those that were added, and has accounted for every
+// page. This is `same_cues` and `same_pages`, for all its levels together.
+spec fn Builder.holds(
+  self,
+  before: Builder,
+  added: [Piece],
+  change: Transaction,
+  old_change: Transaction,
+) -> Bool {
+  (every pages: Pages, cue: Entry {
     if pages.agree() {
       @copies(pages, cue) == before.copies(pages, cue) + pages.copies_in(added, cue)
     }
-  }
+  })
+    and every pages: Pages, number: PageNumber {
+      if pages.agree() {
+        change.times_spare(pages, number) + @uses(pages, number)
+          == old_change.times_spare(pages, number)
+            + before.uses(pages, number)
+            + pages.uses_in(added, number)
+      }
+    }
 }
 
 // Whether the levels below a height are as they were.
 spec fn Builder.is_same_below(self, before: Builder, height: Int) -> Bool {
-  @levels.size >= before.levels.size
-    and every lower in 0..min(height, before.levels.size) { @levels[lower] == before.levels[lower] }
+  @levels.size >= before.levels.size and every lower in 0..min(height, before.levels.size) {
+    @levels[lower].size == before.levels[lower].size
+  }
 }
 
 pub spec fn as_run(root: Branch?) -> [Piece] {
@@ -85,10 +106,11 @@ pub spec fn as_run(root: Branch?) -> [Piece] {
 pub fn build(edit change: Transaction, take run: List<Piece>) -> Branch? {
   proved require pieces.in_order(run)
   claim if succeeds { same_cues(as_run(result), old run) }
+  claim if succeeds { same_pages(change, as_run(result), old change, old run) }
 
   var builder = Builder {}
   for at, piece in take run {
-    invariant builder.holds(Builder {}, (old run)[..at])
+    invariant builder.holds(Builder {}, (old run)[..at], change, old change)
 
     builder.add(edit change, piece)
   }
@@ -97,13 +119,14 @@ pub fn build(edit change: Transaction, take run: List<Piece>) -> Branch? {
 }
 
 fn Builder.add(edit self, edit change: Transaction, take piece: Piece) {
-  claim if succeeds { @holds(old self, [old piece]) }
+  claim if succeeds { @holds(old self, [old piece], change, old change) }
 
   if piece is :branch(branch) and not @clear_below(edit change, branch.height) {
     children = branches.take_apart(edit change, branch)
     spec all = children
+    spec (cleared, released) = (self, change)
     for at, child in take children {
-      invariant @holds(old self, all[..at])
+      invariant @holds(cleared, all[..at], change, released)
 
       @add(edit change, child)
     }
@@ -116,11 +139,11 @@ fn Builder.add(edit self, edit change: Transaction, take piece: Piece) {
 
 // Writes out the levels below a height. Returns false if it comes to one that's too small.
 fn Builder.clear_below(edit self, edit change: Transaction, height: u8) -> Bool {
-  claim if succeeds { @holds(old self, []) }
+  claim if succeeds { @holds(old self, [], change, old change) }
 
   @levels.grow_to(height, Level {})
   for lower in 0..Int(height) {
-    invariant @holds(old self, [])
+    invariant @holds(old self, [], change, old change)
 
     if @levels[lower].is_too_small(change.page_size()) { return false }
     @write_level(edit change, lower)
@@ -131,7 +154,8 @@ fn Builder.clear_below(edit self, edit change: Transaction, height: u8) -> Bool 
 
 fn Builder.append(edit self, edit change: Transaction, take piece: Piece) {
   claim if succeeds {
-    @holds(old self, [old piece]) and @is_same_below(old self, Int((old piece).height()))
+    @holds(old self, [old piece], change, old change)
+      and @is_same_below(old self, Int((old piece).height()))
   }
 
   height = Int(piece.height())
@@ -143,21 +167,28 @@ fn Builder.append(edit self, edit change: Transaction, take piece: Piece) {
 }
 
 fn Builder.write_level(edit self, edit change: Transaction, height: Size) {
-  claim if succeeds { @holds(old self, []) and @is_same_below(old self, height) }
-  claim if succeeds { height < @levels.size and @levels[height].waiting.is_empty() }
+  claim if succeeds {
+    @holds(old self, [], change, old change) and @is_same_below(old self, height)
+  }
+
+  claim if succeeds { height < @levels.size and @levels[height].size <= 0 }
 
   while @levels[height].size > 0 {
-    invariant @holds(old self, []) and @is_same_below(old self, height)
+    invariant @holds(old self, [], change, old change) and @is_same_below(old self, height)
 
     @write_page(edit change, height)
   }
 }
 
 fn Builder.write_page(edit self, edit change: Transaction, height: Size) {
-  claim if succeeds { @holds(old self, []) and @is_same_below(old self, height) }
+  claim if succeeds {
+    @holds(old self, [], change, old change) and @is_same_below(old self, height)
+  }
 
   contents = @levels[height].take_page(pieces.capacity(change.page_size()))
+  prove have_height(contents, height) and @is_same_below(old self, height)
   branch = branches.put_together(edit change, contents)
+  prove branch.height == height + 1
   @append(edit change, :branch(branch))
 }
 
@@ -168,20 +199,22 @@ fn Builder.finish(edit self, edit change: Transaction) -> Branch? {
     }
   }
 
+  claim every pages: Pages, number: PageNumber {
+    if succeeds and pages.agree() {
+      change.times_spare(pages, number) + pages.uses_in(as_run(result), number)
+        == (old change).times_spare(pages, number) + (old self).uses(pages, number)
+    }
+  }
+
   var height = 0
   while height < @levels.size {
-    invariant @holds(old self, [])
-    invariant height <= @levels.size
-      and every lower in 0..height { @levels[lower].waiting.is_empty() }
+    invariant @holds(old self, [], change, old change)
+    invariant height <= @levels.size and every lower in 0..height { @levels[lower].size <= 0 }
 
     if @levels[height].is_too_small(change.page_size()) { @borrow(edit change, height) }
+    prove every lower in 0..height { @levels[lower].size <= 0 }
     if @next_above(height) is none and @levels[height].waiting is [:branch(root)] {
-      prove every pages: Pages, cue: Entry {
-        @copies(pages, cue) == pages.copies(:branch(root), cue)
-      } by {
-        only_one_level(self, height, pages, cue)
-      }
-
+      proof only_one_level(self, height)
       return root
     }
 
@@ -195,7 +228,7 @@ fn Builder.finish(edit self, edit change: Transaction) -> Branch? {
 // The nearest level above this one that has any pieces.
 fn Builder.next_above(self, height: Size) -> Size? {
   claim if result is none {
-    every above in height + 1..@levels.size { @levels[above].waiting.is_empty() }
+    every above in height + 1..@levels.size { @levels[above].size <= 0 }
   }
 
   for above in height + 1..@levels.size {
@@ -207,11 +240,13 @@ fn Builder.next_above(self, height: Size) -> Size? {
 
 // Adds to a level the contents of the page that comes just before it, if there is one.
 fn Builder.borrow(edit self, edit change: Transaction, height: Size) {
-  claim if succeeds { @holds(old self, []) and @is_same_below(old self, height) }
+  claim if succeeds {
+    @holds(old self, [], change, old change) and @is_same_below(old self, height)
+  }
 
   nearest = @next_above(height) else return
   for above in reverse height + 1..=nearest {
-    invariant @holds(old self, []) and @is_same_below(old self, height)
+    invariant @holds(old self, [], change, old change) and @is_same_below(old self, height)
 
     some(:branch(branch)) = @levels[above].pop() else panic("a level above a leaf holds branches")
     children = branches.take_apart(edit change, branch)
@@ -219,8 +254,15 @@ fn Builder.borrow(edit self, edit change: Transaction, height: Size) {
   }
 }
 
-proof fn only_one_level(builder: Builder, height: Int, pages: Pages, cue: Entry) {
+proof fn only_one_level(builder: Builder, height: Int) {
   require 0 <= height < builder.levels.size
-  require every other, level in builder.levels { other == height or level.waiting.is_empty() }
-  claim builder.copies(pages, cue) == pages.copies_in(builder.levels[height].waiting, cue)
+  require every other, level in builder.levels { other == height or level.size <= 0 }
+
+  spec run = builder.levels[height].waiting
+  claim every pages: Pages, cue: Entry { builder.copies(pages, cue) == pages.copies_in(run, cue) }
+  claim every pages: Pages, number: PageNumber {
+    builder.uses(pages, number) == pages.uses_in(run, number)
+  }
+
+  prove every other, level in builder.levels { other == height or level.waiting.is_empty() }
 }

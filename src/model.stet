@@ -5,7 +5,7 @@
 import ./branches
 import ./fields { PageNumber, PageRef }
 import ./header { Header }
-import ./pager
+import ./pager { Transaction }
 import ./pieces { Cue, Piece }
 import ./spans
 import ./texts { StoredText }
@@ -69,7 +69,7 @@ pub spec fn Pages.agree(self) -> Bool {
     and (every branches.write_page(_, stored) returned page { @pieces(page) == stored })
     and (every texts.read_part(_, page) returned link { @has_part(page, link.next, link.payload) })
     and (every texts.write_part(_, next, part) returned page { @has_part(page, next, part) })
-    and (every pager.Transaction.write_free_part(_, _, next, part) returned page {
+    and (every Transaction.write_free_part(_, _, next, part) returned page {
       @has_free_part(page, next, part)
     })
     and (every pager.Snapshot.read_free_list(_, page) returned part {
@@ -93,6 +93,7 @@ pub spec fn Entry.moved(self, offset: Int) -> Entry {
 // How many times a piece holds a cue, with every pending shift applied. A cue that's outside its
 // branch's span could be missed by a query, so it counts as lost.
 pub spec fn Pages.copies(self, piece: Piece, cue: Entry) -> Int {
+  opaque
   @copies_within(Int(piece.height()), piece, cue)
 }
 
@@ -122,6 +123,50 @@ pub spec fn Pages.copies_among(self, cues: [Cue], cue: Entry) -> Int {
 pub spec fn same_cues(one: [Piece], other: [Piece]) -> Bool {
   every pages: Pages, cue: Entry {
     if pages.agree() { pages.copies_in(one, cue) == pages.copies_in(other, cue) }
+  }
+}
+
+// How many times a piece uses a page, for itself or for anything beneath it.
+pub spec fn Pages.uses(self, piece: Piece, number: PageNumber) -> Int {
+  opaque
+  @uses_within(Int(piece.height()), piece, number)
+}
+
+spec fn Pages.uses_within(self, levels: Int, piece: Piece, number: PageNumber) -> Int {
+  decreases max(levels, 0)
+  claim result >= 0
+
+  match piece {
+    :cue(cue) => @text_uses(cue.text, number)
+    :branch(branch) if levels > 0 => {
+      Int(branch.page.number == number)
+        + @pieces(branch.page).sum(child => @uses_within(levels - 1, child, number))
+    }
+    :branch(_) => 0
+  }
+}
+
+pub spec fn Pages.text_uses(self, text: StoredText, number: PageNumber) -> Int {
+  @chain_from(text.first_page()).count_of(number)
+}
+
+pub spec fn Pages.uses_in(self, run: [Piece], number: PageNumber) -> Int {
+  run.sum(piece => @uses(piece, number))
+}
+
+// Whether a change that has traded one run for another has accounted for every page: those that
+// only the old run used are now spare, and those that only the new one uses no longer are.
+pub spec fn same_pages(
+  change: Transaction,
+  run: [Piece],
+  old_change: Transaction,
+  old_run: [Piece],
+) -> Bool {
+  every pages: Pages, number: PageNumber {
+    if pages.agree() {
+      change.times_spare(pages, number) + pages.uses_in(run, number)
+        == old_change.times_spare(pages, number) + pages.uses_in(old_run, number)
+    }
   }
 }
 
@@ -170,5 +215,40 @@ pub proof fn branch_holds_its_children(
 
   if not spans.covers(branch.span, cue.id, cue.start, cue.end) {
     prove every child in children { pages.copies(child, cue) == 0 }
+  }
+}
+
+pub proof fn moving_keeps_pages(
+  pages: Pages,
+  before: [Piece],
+  after: [Piece],
+  offset: Int,
+  number: PageNumber,
+) {
+  require pieces.are_moved(before, after, offset)
+  claim pages.uses_in(after, number) == pages.uses_in(before, number)
+
+  if before.size > 0 {
+    last = before.size - 1
+    prove pages.uses(after[last], number) == pages.uses(before[last], number)
+    moving_keeps_pages(pages, before[..last], after[..last], offset, number)
+  }
+}
+
+pub proof fn branch_uses_its_page(
+  pages: Pages,
+  branch: pieces.Branch,
+  children: [Piece],
+  number: PageNumber,
+) {
+  require pieces.are_moved(pages.pieces(branch.page), children, branch.pending_shift)
+  require pieces.have_height(children, branch.height - 1)
+  claim pages.uses(:branch(branch), number)
+    == Int(branch.page.number == number) + pages.uses_in(children, number)
+
+  stored = pages.pieces(branch.page)
+  moving_keeps_pages(pages, stored, children, branch.pending_shift, number)
+  prove every at in 0..stored.size { stored[at].height() == branch.height - 1 } by {
+    prove stored[at].height() == children[at].height()
   }
 }

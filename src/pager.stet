@@ -55,6 +55,7 @@ pub spec fn Transaction.times_writable(self, pages: Pages, number: PageNumber) -
 
 // How many times the next revision would list this page as spare, if it were committed now.
 pub spec fn Transaction.times_spare(self, pages: Pages, number: PageNumber) -> Int {
+  opaque
   @times_writable(pages, number)
     + @released.count_of(number)
     + pages.chain_from(@unread_free_list).count_of(number)

@@ -1,6 +1,6 @@
 // Cutting and merging runs. A run is a list of pieces in order, whose heights may differ.
 import ./branches
-import ./model { Entry, Pages, same_cues }
+import ./model { Entry, Pages, same_cues, same_pages }
 import ./pager { Transaction }
 import ./pieces { Piece, cue_count, in_order }
 import ./spans { Selection, Span }
@@ -34,11 +34,16 @@ pub fn cut(edit change: Transaction, take run: List<Piece>, selection: Selection
     }
   }
 
+  claim if succeeds {
+    same_pages(change, result.selected + result.rest, old change, old run)
+  }
+
   var input = Queue.of(run), selected = List<Piece>(), rest = List<Piece>()
   while input.next_span() is some(span) {
     invariant cue_count(selected) + cue_count(rest) + input.count() == cue_count(old run)
     invariant comes_before(selected, input) and comes_before(rest, input)
     invariant same_cues(selected + rest + input.reversed, old run)
+    invariant same_pages(change, selected + rest + input.reversed, old change, old run)
 
     match selection.share_of(span) {
       :all => input.move_next(edit selected)
@@ -63,6 +68,7 @@ pub fn merge(
   }
 
   claim if succeeds { in_order(result) and same_cues(result, old one + old other) }
+  claim if succeeds { same_pages(change, result, old change, old one + old other) }
 
   var left = Queue.of(one), right = Queue.of(other), merged = List<Piece>()
   loop {
@@ -70,6 +76,12 @@ pub fn merge(
       == cue_count(old one) + cue_count(old other)
     invariant comes_before(merged, left) and comes_before(merged, right)
     invariant same_cues(merged + left.reversed + right.reversed, old one + old other)
+    invariant same_pages(
+      change,
+      merged + left.reversed + right.reversed,
+      old change,
+      old one + old other,
+    )
 
     match (left.next_span(), right.next_span()) {
       (none, none) => return merged
@@ -102,7 +114,7 @@ spec fn comes_before(done: [Piece], queue: Queue) -> Bool {
 
 fn Queue.of(take run: List<Piece>) -> Queue {
   proved require in_order(run)
-  claim result.count() == cue_count(old run) and same_cues(result.reversed, old run)
+  claim result.count() == cue_count(old run) and result.reversed == (old run).reversed()
 
   run.reverse()
   Queue { reversed: run }
@@ -122,6 +134,7 @@ fn Queue.expand_next(edit self, edit change: Transaction) {
   }
 
   claim if succeeds { same_cues(@reversed, old @reversed) }
+  claim if succeeds { same_pages(change, @reversed, old change, old @reversed) }
 
   some(:branch(branch)) = @reversed.pop() else panic("only a branch has to be divided")
   var children = branches.take_apart(edit change, branch)
