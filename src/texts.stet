@@ -1,5 +1,5 @@
 // A cue's text. A long one has pages of its own, which no shift has to rewrite.
-import ./fields { PageRef, damaged }
+import ./fields { PageNumber, PageRef, damaged }
 import ./links { Link }
 import ./model { Pages }
 import ./pager { Snapshot, Transaction }
@@ -11,6 +11,13 @@ pub fn store(edit change: Transaction, take text: Text, max_in_leaf: Size) -> St
     if succeeds and pages.agree() { pages.text(result) == (old text).bytes }
   }
 
+  claim every pages: Pages, number: PageNumber {
+    if succeeds and pages.agree() {
+      change.times_spare(pages, number) + pages.text_uses(result, number)
+        == (old change).times_spare(pages, number)
+    }
+  }
+
   if text.size <= max_in_leaf { return :in_leaf(text) }
 
   // Each page holds the next one's checksum, so the last is written first.
@@ -19,6 +26,13 @@ pub fn store(edit change: Transaction, take text: Text, max_in_leaf: Size) -> St
   for at, part in reverse parts {
     invariant every pages: Pages {
       if pages.agree() { pages.text_from(head) == parts[at..].flat_map(each => each) }
+    }
+
+    invariant every pages: Pages, number: PageNumber {
+      if pages.agree() {
+        change.times_spare(pages, number) + pages.chain_from(head).count_of(number)
+          == (old change).times_spare(pages, number)
+      }
     }
 
     head = write_part(edit change, head, part)
@@ -49,13 +63,47 @@ pub fn StoredText.load(self, snapshot: Snapshot) -> Text {
 
 // The pages that the text has to itself.
 pub fn StoredText.pages(self, snapshot: Snapshot) -> List<PageRef> {
+  claim every pages: Pages, number: PageNumber {
+    if succeeds and pages.agree() {
+      result.count(page => page.number == number) == pages.text_uses(self, number)
+    }
+  }
+
   var chain = List<PageRef>(), next = @first_page()
   while next is some(page) {
+    invariant every pages: Pages, number: PageNumber {
+      if pages.agree() {
+        chain.count(done => done.number == number) + pages.chain_from(next).count_of(number)
+          == pages.text_uses(self, number)
+      }
+    }
+
     chain.push(page)
     next = read_part(snapshot, page).next
   }
 
   chain
+}
+
+// Gives up the pages that the text has to itself.
+pub fn StoredText.release(self, edit change: Transaction) {
+  claim every pages: Pages, number: PageNumber {
+    if succeeds and pages.agree() {
+      change.times_spare(pages, number)
+        == (old change).times_spare(pages, number) + pages.text_uses(self, number)
+    }
+  }
+
+  chain = @pages(change.base)
+  for at, page in chain {
+    invariant every pages: Pages, number: PageNumber {
+      change.times_spare(pages, number)
+        == (old change).times_spare(pages, number)
+          + chain[..at].count(done => done.number == number)
+    }
+
+    change.release(page)
+  }
 }
 
 pub fn StoredText.first_page(self) -> PageRef? {

@@ -4,7 +4,8 @@
 // it to the builder.
 import ./branches
 import ./builder
-import ./model { Entry, Pages, same_cues }
+import ./fields { PageNumber }
+import ./model { Entry, Pages, same_cues, same_pages }
 import ./pager { Snapshot, Transaction }
 import ./pieces { Branch, Cue, Piece }
 import ./runs { Cut }
@@ -15,6 +16,8 @@ import ./times { Offset, Period }
 pub data Tree { root: Branch? = none }
 
 pub fn Tree.count(self) -> Size { @root?.span.count else 0 }
+
+pub spec fn Tree.as_run(self) -> [Piece] { builder.as_run(@root) }
 
 // How many times the tree holds a cue, with every pending shift applied.
 pub spec fn Tree.copies(self, pages: Pages, cue: Entry) -> Int {
@@ -69,10 +72,12 @@ fn search_in(snapshot: Snapshot, take piece: Piece, filter: Filter, edit found: 
 }
 
 pub fn Tree.add(edit self, edit change: Transaction, take cues: List<Cue>) {
-  claim every pages: Pages, cue: Entry {
-    if succeeds and pages.agree() {
-      @copies(pages, cue) == (old self).copies(pages, cue) + pages.copies_among(old cues, cue)
-    }
+  claim if succeeds {
+    same_cues(@as_run(), (old self).as_run() + as_pieces(old cues))
+  }
+
+  claim if succeeds {
+    same_pages(change, @as_run(), old change, (old self).as_run() + as_pieces(old cues))
   }
 
   added = sorted_run(cues)
@@ -81,24 +86,17 @@ pub fn Tree.add(edit self, edit change: Transaction, take cues: List<Cue>) {
   @root = builder.build(edit change, merged)
 }
 
+pub spec fn as_pieces(cues: [Cue]) -> [Piece] { cues.map(cue => Piece.cue(cue)) }
+
 fn sorted_run(take cues: List<Cue>) -> List<Piece> {
-  claim pieces.in_order(result)
-  claim every pages: Pages, cue: Entry {
-    pages.copies_in(result, cue) == pages.copies_among(old cues, cue)
-  }
+  claim pieces.in_order(result) and is_permutation(result, as_pieces(old cues))
 
   cues.sort_by_int(cue => cue.period.start)
   spec sorted = cues
   var run = List<Piece>()
-  for at, next in take cues {
-    invariant run.size == at and every i in 0..at { run[i] == :cue(sorted[i]) }
-    invariant every pages: Pages, cue: Entry {
-      pages.copies_in(run, cue) == pages.copies_among(sorted[..at], cue)
-    }
-
-    run.push(:cue(next))
-  }
-
+  for cue in take cues { run.push(:cue(cue)) }
+  prove run == as_pieces(sorted)
+  proof permutation_map(sorted, old cues, cue => Piece.cue(cue))
   run
 }
 
@@ -111,6 +109,10 @@ pub fn Tree.remove(edit self, edit change: Transaction, id: CueId) {
     }
   }
 
+  claim if succeeds {
+    same_pages(change, @as_run(), old change, (old self).as_run())
+  }
+
   // Ids aren't in order, so a search may try many branches. Knowing the start spares the cut from
   // rewriting them all.
   [cue] = @search(change.base, :with_id(id)) else fail NoSuchCue { id }
@@ -118,7 +120,7 @@ pub fn Tree.remove(edit self, edit change: Transaction, id: CueId) {
   whole = @take_apart(edit change)
   Cut { selected, rest } = runs.cut(edit change, whole, Selection { starts, id })
   if selected != [:cue(cue)] { panic("the cut must find just the cue that the search did") }
-  for page in cue.text.pages(change.base) { change.release(page) }
+  cue.text.release(edit change)
   @root = builder.build(edit change, rest)
 }
 
@@ -148,6 +150,10 @@ pub fn Tree.shift(edit self, edit change: Transaction, starts: Period, offset: O
     }
   }
 
+  claim if succeeds {
+    same_pages(change, @as_run(), old change, (old self).as_run())
+  }
+
   whole = @take_apart(edit change)
   Cut { selected, rest } = runs.cut(edit change, whole, Selection { starts })
   count = selected.sum(piece => piece.span().count)
@@ -159,15 +165,20 @@ pub fn Tree.shift(edit self, edit change: Transaction, starts: Period, offset: O
     model.moving_all_moves_cues(pages, unmoved, moved, offset, cue)
   }
 
+  prove every pages: Pages, number: PageNumber {
+    pages.uses_in(moved, number) == pages.uses_in(unmoved, number)
+  } by {
+    model.moving_keeps_pages(pages, unmoved, moved, offset, number)
+  }
+
   merged = runs.merge(edit change, rest, moved)
   @root = builder.build(edit change, merged)
   count
 }
 
 fn Tree.take_apart(self, edit change: Transaction) -> List<Piece> {
-  claim if succeeds {
-    pieces.in_order(result) and same_cues(result, builder.as_run(@root))
-  }
+  claim if succeeds { pieces.in_order(result) and same_cues(result, @as_run()) }
+  claim if succeeds { same_pages(change, result, old change, @as_run()) }
 
   root = @root else return []
   branches.take_apart(edit change, root)
