@@ -111,5 +111,9 @@ fn read_page(snapshot: Snapshot, page: PageRef) -> List<Piece> {
 }
 
 fn write_page(edit change: Transaction, contents: [Piece]) -> PageRef {
+  // Whatever is written reads back.
+  claim if succeeds { pieces.fit_layout(contents) }
+
+  proof pieces.what_fits_a_page_fits_the_layout(contents)
   change.write(pieces.encode(contents))
 }

@@ -1,7 +1,9 @@
 // The header, which says which pages make up the current revision. Writing it commits a change.
 import crc
 import cursor
-import ./fields { PageRef, put_int, put_page_ref, read_int, read_page_ref }
+import ./fields {
+  PageRef, int_bytes, page_ref_bytes, put_int, put_page_ref, read_int, read_page_ref,
+}
 
 // The last digit is the version of the file's layout.
 pub const magic = "cuetree1"
@@ -24,7 +26,18 @@ pub data Header {
   root: Root,
 }
 
+spec fn field_bytes(header: Header) -> List<u8> {
+  int_bytes(header.page_size)
+    + int_bytes(header.revision)
+    + int_bytes(header.page_count)
+    + page_ref_bytes(header.free_list)
+    + int_bytes(header.root.size)
+    + header.root
+}
+
 pub fn Header.encode(self) -> List<u8> {
+  claim result.size == header_size and decode(result) == self
+
   var out = copy magic.bytes
   put_int(edit out, @page_size)
   put_int(edit out, @revision)
@@ -34,6 +47,7 @@ pub fn Header.encode(self) -> List<u8> {
   out.extend(@root)
   out.grow_to(checked_size, 0)
   out.put_le32(crc.crc32(0, out))
+  prove out.starts_with(magic.bytes + field_bytes(self))
   out
 }
 
@@ -45,6 +59,10 @@ pub fn decode(bytes: [u8]) -> Header? {
 }
 
 fn read_fields(bytes: [u8]) -> Header? {
+  claim every header: Header {
+    if bytes.starts_with(field_bytes(header)) { succeeds and result == header }
+  }
+
   var input = cursor.new(bytes)
   page_size = try PageSize.of(read_int(edit input))
   revision = try Size.of(read_int(edit input))

@@ -7,7 +7,13 @@ pub data Link { next: PageRef?, payload: List<u8> }
 
 pub fn capacity(page_size: PageSize) -> Int { page_size - page_ref_size - int_size }
 
+pub spec fn link_bytes(next: PageRef?, payload: [u8]) -> List<u8> {
+  fields.page_ref_bytes(next) + fields.int_bytes(payload.size) + payload
+}
+
 pub fn encode(next: PageRef?, payload: [u8]) -> List<u8> {
+  claim result == link_bytes(next, payload)
+
   var out = List<u8>()
   fields.put_page_ref(edit out, next)
   fields.put_int(edit out, payload.size)
@@ -16,6 +22,10 @@ pub fn encode(next: PageRef?, payload: [u8]) -> List<u8> {
 }
 
 pub fn decode(page: [u8]) -> Link {
+  claim every link: Link {
+    if page.starts_with(link_bytes(link.next, link.payload)) { succeeds and result == link }
+  }
+
   read_link(page) catch cursor.Error(_) { fail damaged("a chain's page is malformed") }
 }
 

@@ -239,7 +239,9 @@ pub fn Transaction.page_size(self) -> PageSize { @base.header.page_size }
 // Writes a new page, which can be read back through `base` at once.
 pub fn Transaction.write(edit self, take contents: List<u8>) -> PageRef {
   claim before Transaction.write_to(_, number, _) { (old self).may_write(number) }
-  claim if succeeds { @has_taken(old self, [result.number]) }
+  claim if succeeds {
+    @has_taken(old self, [result.number]) and (old contents).size <= @page_size()
+  }
 
   number = @allocate()
   @write_to(number, contents)

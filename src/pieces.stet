@@ -1,7 +1,9 @@
 // What the tree is made of, and how it's laid out in a page. A leaf's page holds cues, and any
 // other holds branches. Either way they're in order of their starts.
 import cursor { Cursor }
-import ./fields { PageRef, damaged, int_size, page_ref_size, put_int, read_int }
+import ./fields {
+  PageRef, damaged, int_bytes, int_size, page_ref_bytes, page_ref_size, put_int, read_int,
+}
 import ./header { PageSize }
 import ./spans { CueId, Span }
 import ./texts { StoredText }
@@ -136,10 +138,74 @@ pub fn Piece.stored_size(self) -> Int {
   }
 }
 
+pub spec fn page_bytes(pieces: [Piece]) -> List<u8> {
+  u16.wrap(pieces.size).le_bytes() + pieces.flat_map(piece_bytes)
+}
+
+spec fn piece_bytes(piece: Piece) -> List<u8> {
+  [piece.height()] + match piece {
+    :cue(cue) => cue_bytes(cue)
+    :branch(branch) => branch_bytes(branch)
+  }
+}
+
+spec fn cue_bytes(cue: Cue) -> List<u8> {
+  int_bytes(cue.id) + int_bytes(cue.period.start) + int_bytes(cue.period.end) + text_bytes(cue.text)
+}
+
+spec fn text_bytes(stored: StoredText) -> List<u8> {
+  match stored {
+    :in_leaf(text) => u16.wrap(text.size).le_bytes() + text.bytes
+    :chained(page) => chained_mark.le_bytes() + page_ref_bytes(page)
+  }
+}
+
+spec fn branch_bytes(branch: Branch) -> List<u8> {
+  page_ref_bytes(branch.page) + int_bytes(branch.pending_shift) + span_bytes(branch.span)
+}
+
+spec fn span_bytes(span: Span) -> List<u8> {
+  int_bytes(span.count)
+    + int_bytes(span.first_start)
+    + int_bytes(span.last_start)
+    + int_bytes(span.last_end)
+    + int_bytes(span.lowest_id)
+    + int_bytes(span.highest_id)
+}
+
+// Whether the 16-bit sizes are enough. They are for anything that fits in a page.
+pub spec fn fit_layout(pieces: [Piece]) -> Bool {
+  pieces.size <= 0xffff and every piece in pieces { piece_fits(piece) }
+}
+
+spec fn piece_fits(piece: Piece) -> Bool {
+  if piece is :cue(cue) { text_fits(cue.text) } else { true }
+}
+
+spec fn text_fits(stored: StoredText) -> Bool {
+  if stored is :in_leaf(text) { text.size < chained_mark } else { true }
+}
+
+pub proof fn what_fits_a_page_fits_the_layout(pieces: [Piece]) {
+  claim if page_bytes(pieces).size <= 0xffff { fit_layout(pieces) }
+  claim pieces.size <= pieces.flat_map(piece_bytes).size
+
+  if pieces.last() is some(last) {
+    earlier = pieces[..pieces.size - 1]
+    what_fits_a_page_fits_the_layout(earlier)
+    prove pieces.flat_map(piece_bytes) == earlier.flat_map(piece_bytes) + piece_bytes(last)
+    prove piece_bytes(last).size >= if piece_fits(last) { 1 } else { 0xffff }
+  }
+}
+
 pub fn encode(pieces: [Piece]) -> List<u8> {
+  claim result == page_bytes(pieces)
+
   var out = List<u8>()
   out.put_le16(u16(pieces.size))
-  for piece in pieces {
+  for at, piece in pieces {
+    invariant out == u16.wrap(pieces.size).le_bytes() + pieces[..at].flat_map(piece_bytes)
+
     out.push(piece.height())
     match piece {
       :cue(cue) => put_cue(edit out, cue)
@@ -151,6 +217,8 @@ pub fn encode(pieces: [Piece]) -> List<u8> {
 }
 
 fn put_cue(edit out: List<u8>, cue: Cue) {
+  claim out == old out + cue_bytes(cue)
+
   for number in [cue.id, cue.period.start, cue.period.end] { put_int(edit out, number) }
   match cue.text {
     :in_leaf(text) => {
@@ -165,6 +233,8 @@ fn put_cue(edit out: List<u8>, cue: Cue) {
 }
 
 fn put_branch(edit out: List<u8>, branch: Branch) {
+  claim out == old out + branch_bytes(branch)
+
   Span { count, first_start, last_start, last_end, lowest_id, highest_id } = branch.span
   fields.put_page_ref(edit out, branch.page)
   put_int(edit out, branch.pending_shift)
@@ -174,39 +244,94 @@ fn put_branch(edit out: List<u8>, branch: Branch) {
 }
 
 pub fn decode(page: [u8]) -> List<Piece> {
-  pieces = read_pieces(page) catch cursor.Error(_) { none }
-  pieces else fail damaged("a page of the tree is malformed")
+  claim every pieces: List<Piece> {
+    if fit_layout(pieces) and page.starts_with(page_bytes(pieces)) { succeeds and result == pieces }
+  }
+
+  found = read_pieces(page) catch cursor.Error(_) { none }
+  found else fail damaged("a page of the tree is malformed")
 }
 
 fn read_pieces(page: [u8]) -> List<Piece>? {
-  var input = cursor.new(page), pieces = List<Piece>()
-  for _ in 0..input.le16() {
-    pieces.push(match input.u8() {
-      0 => :cue(try read_cue(edit input))
-      height => :branch(try read_branch(edit input, height))
-    })
+  claim every pieces: List<Piece> {
+    if fit_layout(pieces) and page.starts_with(page_bytes(pieces)) { succeeds and result == pieces }
   }
 
-  pieces
+  var input = cursor.new(page), found = List<Piece>()
+  count = input.le16()
+  for at in 0..Int(count) {
+    invariant every pieces: List<Piece> {
+      if fit_layout(pieces) and page.starts_with(page_bytes(pieces)) {
+        count == pieces.size
+          and found == pieces[..at]
+          and page == count.le_bytes() + pieces[..at].flat_map(piece_bytes) + input.rest
+      }
+    }
+
+    found.push(try read_piece(edit input))
+  }
+
+  found
+}
+
+fn read_piece(edit input: Cursor) -> Piece? {
+  claim every piece: Piece {
+    if piece_fits(piece) and (old input.rest).starts_with(piece_bytes(piece)) {
+      succeeds and result == piece and old input.rest == piece_bytes(piece) + input.rest
+    }
+  }
+
+  match input.u8() {
+    0 => :cue(try read_cue(edit input))
+    height => :branch(try read_branch(edit input, height))
+  }
 }
 
 fn read_cue(edit input: Cursor) -> Cue? {
+  claim every cue: Cue {
+    if text_fits(cue.text) and (old input.rest).starts_with(cue_bytes(cue)) {
+      succeeds and result == cue and old input.rest == cue_bytes(cue) + input.rest
+    }
+  }
+
   id = try CueId.of(read_int(edit input))
   start = try Time.of(read_int(edit input))
   end = try Time.of(read_int(edit input))
-  size = input.le16()
-  text: StoredText = if size == chained_mark {
-    :chained(try fields.read_page_ref(edit input))
-  } else {
-    :in_leaf(try input.bytes(size).utf8())
-  }
-
+  text = try read_text(edit input)
   Cue { id, period: try times.period(start, end), text }
 }
 
+fn read_text(edit input: Cursor) -> StoredText? {
+  claim every text: StoredText {
+    if text_fits(text) and (old input.rest).starts_with(text_bytes(text)) {
+      succeeds and result == text and old input.rest == text_bytes(text) + input.rest
+    }
+  }
+
+  size = input.le16()
+  if size == chained_mark { return :chained(try fields.read_page_ref(edit input)) }
+  :in_leaf(try input.bytes(size).utf8())
+}
+
 fn read_branch(edit input: Cursor, height: u8) -> Branch? {
+  claim every branch: Branch {
+    if branch.height == height and (old input.rest).starts_with(branch_bytes(branch)) {
+      succeeds and result == branch and old input.rest == branch_bytes(branch) + input.rest
+    }
+  }
+
   page = try fields.read_page_ref(edit input)
   pending_shift = try Offset.of(read_int(edit input))
+  Branch { page, height, pending_shift, span: try read_span(edit input) }
+}
+
+fn read_span(edit input: Cursor) -> Span? {
+  claim every span: Span {
+    if (old input.rest).starts_with(span_bytes(span)) {
+      succeeds and result == span and old input.rest == span_bytes(span) + input.rest
+    }
+  }
+
   count = try Size.of(read_int(edit input))
   first_start = try Time.of(read_int(edit input))
   last_start = try Time.of(read_int(edit input))
@@ -214,6 +339,5 @@ fn read_branch(edit input: Cursor, height: u8) -> Branch? {
   lowest_id = try CueId.of(read_int(edit input))
   highest_id = try CueId.of(read_int(edit input))
   if not (first_start <= last_start < last_end) { return none }
-  span = Span { count, first_start, last_start, last_end, lowest_id, highest_id }
-  Branch { page, height, pending_shift, span }
+  Span { count, first_start, last_start, last_end, lowest_id, highest_id }
 }
