@@ -1,7 +1,8 @@
 // The storage engine's interface: a file of cues that can be changed and queried.
 import ./audit
-import ./fields { damaged, int_size }
-import ./header { PageSize, Root }
+import ./fields { PageNumber, damaged, int_size }
+import ./header { Header, PageSize, Root }
+import ./model { Entry, Pages, same_pages }
 import ./pager { Receipt, Snapshot, Transaction }
 import ./pieces { Cue }
 import ./spans { CueId }
@@ -16,6 +17,8 @@ pub data FoundCue { id: CueId, period: Period, text: Text }
 data Contents { next_id: CueId = 1, tree: Tree = Tree {} }
 
 fn Contents.encode(self) -> Root {
+  claim decode_contents(result) == self
+
   var out = List<u8>()
   fields.put_int(edit out, @next_id)
   out + pieces.encode(if @tree.root is some(root) { [:branch(root)] } else { [] })
@@ -31,6 +34,15 @@ fn decode_contents(root: Root) -> Contents {
   fail damaged("its header is malformed")
 }
 
+spec fn contents_of(revision: Header) -> Contents {
+  decode_contents(revision.root) catch _ { Contents {} }
+}
+
+// How many times a revision holds a cue, at its times after every shift so far.
+spec fn copies(pages: Pages, revision: Header, cue: Entry) -> Int {
+  contents_of(revision).tree.copies(pages, cue)
+}
+
 // Tests use smaller pages, so that a few cues make a tall tree.
 pub fn create(path: Path, page_size: PageSize = 4096) {
   pager.create(path, page_size, Contents {}.encode())
@@ -38,12 +50,59 @@ pub fn create(path: Path, page_size: PageSize = 4096) {
 
 // Returns the cues that overlap a period, by start and then by id.
 pub fn query(path: Path, period: Period) -> List<FoundCue> {
+  // Each cue that overlaps the period is listed as often as the file holds it, and no other is.
+  claim if succeeds {
+    any pager.open(opened) returned snapshot {
+      opened == path and every pages: Pages, cue: Entry {
+        if pages.agree() {
+          overlaps = max(cue.start, period.start) < min(cue.end, period.end)
+          times_listed(result, cue)
+            == if overlaps { copies(pages, snapshot.header, cue) } else { 0 }
+        }
+      }
+    }
+  }
+
+  claim if succeeds { is_by_start_and_id(result) }
+
   snapshot = pager.open(path)
   var cues = decode_contents(snapshot.header.root).tree.search(snapshot, :overlapping(period))
   cues.sort_by(cue => (cue.period.start, cue.id))
+  with_texts(snapshot, cues)
+}
+
+spec fn times_listed(found: [FoundCue], cue: Entry) -> Int {
+  found.count(each => model.entry(each.id, each.period, each.text.bytes) == cue)
+}
+
+spec fn is_by_start_and_id(found: [FoundCue]) -> Bool {
+  every at in 1..found.size {
+    (found[at - 1].period.start, found[at - 1].id) <= (found[at].period.start, found[at].id)
+  }
+}
+
+fn with_texts(snapshot: Snapshot, take cues: List<Cue>) -> List<FoundCue> {
+  claim every pages: Pages, cue: Entry {
+    if succeeds and pages.agree() {
+      times_listed(result, cue) == pages.copies_among(old cues, cue)
+    }
+  }
+
+  claim if succeeds {
+    result.size == (old cues).size and every at, each in result {
+      each.id == (old cues)[at].id and each.period == (old cues)[at].period
+    }
+  }
+
   var found = List<FoundCue>()
-  for cue in take cues {
-    found.push(FoundCue { id: cue.id, period: cue.period, text: cue.text.load(snapshot) })
+  for at, next in take cues {
+    invariant every pages: Pages, cue: Entry {
+      if pages.agree() {
+        times_listed(found, cue) == pages.copies_among((old cues)[..at], cue)
+      }
+    }
+
+    found.push(FoundCue { id: next.id, period: next.period, text: next.text.load(snapshot) })
   }
 
   found
