@@ -43,8 +43,34 @@ spec fn copies(pages: Pages, revision: Header, cue: Entry) -> Int {
   contents_of(revision).tree.copies(pages, cue)
 }
 
+// How many times a revision's tree or texts use a page.
+spec fn uses(pages: Pages, revision: Header, number: PageNumber) -> Int {
+  pages.uses_in(contents_of(revision).tree.as_run(), number)
+}
+
+// Whether each page has just one job: in the tree, in a text, in the free list or as a free page.
+spec fn has_one_job(pages: Pages, revision: Header, number: PageNumber) -> Bool {
+  uses(pages, revision, number) + pages.times_spare(revision, number) == 1
+}
+
+// A change writes only pages that are free in its base (see `Transaction`). Such a page is none of
+// those that the base needs, so a change that's cut short leaves the base whole.
+pub proof fn a_free_page_is_not_in_use(pages: Pages, revision: Header, number: PageNumber) {
+  require has_one_job(pages, revision, number), pages.times_free(revision, number) > 0
+  claim uses(pages, revision, number) == 0 and not pages.chain_from(revision.free_list).has(number)
+  claim pages.times_free(revision, number) == 1
+}
+
 // Tests use smaller pages, so that a few cues make a tall tree.
 pub fn create(path: Path, page_size: PageSize = 4096) {
+  // A new index has no cues, and all its pages are free.
+  claim before pager.create(_, size, root) {
+    first = Header { page_size: size, root }
+    every pages: Pages, cue: Entry, number: PageNumber {
+      copies(pages, first, cue) == 0 and has_one_job(pages, first, number)
+    }
+  }
+
   pager.create(path, page_size, Contents {}.encode())
 }
 
@@ -131,6 +157,40 @@ pub type Request = add(List<NewCue>) | remove(CueId) | shift(starts: Period, off
 // Added cues get consecutive ids, in the order that they were given.
 pub type Effect = added(first_id: CueId, count: Size) | removed(CueId) | moved(count: Int)
 
+// How many copies of a cue there should be once a request is carried out.
+spec fn copies_after(request: Request, pages: Pages, before: Contents, cue: Entry) -> Int {
+  had = before.tree.copies(pages, cue)
+  match request {
+    :add(cues) => had + Int(is_added(cues, before.next_id, cue))
+    :remove(id) => if cue.id == id { 0 } else { had }
+    :shift(starts, offset) => {
+      origin = cue.moved(-offset)
+      stayed = if starts.start <= cue.start < starts.end { 0 } else { had }
+      arrived = if starts.start <= origin.start < starts.end {
+        before.tree.copies(pages, origin)
+      } else {
+        0
+      }
+
+      stayed + arrived
+    }
+  }
+}
+
+spec fn is_added(cues: [NewCue], first_id: Int, cue: Entry) -> Bool {
+  cues.get(cue.id - first_id) is some(new)
+    and model.entry(cue.id, new.period, new.text.bytes) == cue
+}
+
+spec fn is_carried_out(request: Request, before: Contents, after: Contents) -> Bool {
+  after.next_id == before.next_id + (if request is :add(cues) { cues.size } else { 0 })
+    and every pages: Pages, cue: Entry {
+      if pages.agree() {
+        after.tree.copies(pages, cue) == copies_after(request, pages, before, cue)
+      }
+    }
+}
+
 pub data Acknowledgment { effect: Effect, receipt: Receipt }
 
 pub data WrongRevision { expected: Size, actual: Size }
@@ -147,6 +207,24 @@ pub fn apply(path: Path, take request: Request, if_revision: Size? = none) -> Ac
 
   claim if fails WrongRevision | tree.NoSuchCue | tree.OutOfTime { Transaction.commit never called }
 
+  // The revision that's committed has the last one's cues, changed just as the request says.
+  claim before pager.publish(_, next) {
+    any pager.begin(opened) returned begun {
+      opened == path and is_carried_out(request, contents_of(begun.base.header), contents_of(next))
+    }
+  }
+
+  // It leaks no page, and never lists one as free that it uses.
+  claim before pager.publish(_, next) {
+    any pager.begin(_) returned begun {
+      every pages: Pages, number: PageNumber {
+        if pages.agree() and has_one_job(pages, begun.base.header, number) {
+          has_one_job(pages, next, number)
+        }
+      }
+    }
+  }
+
   var change = pager.begin(path)
   actual = change.base.header.revision
   if if_revision is some(expected) and expected != actual {
@@ -154,25 +232,56 @@ pub fn apply(path: Path, take request: Request, if_revision: Size? = none) -> Ac
   }
 
   var contents = decode_contents(change.base.header.root)
-  effect: Effect = match take request {
-    :add(cues) => contents.add(edit change, cues)
-    :remove(id) => {
-      contents.tree.remove(edit change, id)
-      :removed(id)
-    }
-    :shift(starts, offset) => :moved(contents.tree.shift(edit change, starts, offset))
+  spec before = contents
+  prove before == contents_of(change.base.header)
+  effect = contents.carry_out(edit change, request)
+  root = contents.encode()
+  prove every next: Header {
+    if next.root == root { contents_of(next) == contents }
   }
 
-  Acknowledgment { effect, receipt: change.commit(contents.encode()) }
+  Acknowledgment { effect, receipt: change.commit(root) }
+}
+
+fn Contents.carry_out(edit self, edit change: Transaction, take request: Request) -> Effect {
+  claim if succeeds { is_carried_out(old request, old self, self) }
+  claim if succeeds {
+    same_pages(change, @tree.as_run(), old change, (old @tree).as_run())
+  }
+
+  match take request {
+    :add(cues) => @add(edit change, cues)
+    :remove(id) => {
+      @tree.remove(edit change, id)
+      :removed(id)
+    }
+    :shift(starts, offset) => :moved(@tree.shift(edit change, starts, offset))
+  }
 }
 
 fn Contents.add(edit self, edit change: Transaction, take cues: List<NewCue>) -> Effect {
+  claim if succeeds { is_carried_out(:add(old cues), old self, self) }
+  claim if succeeds {
+    same_pages(change, @tree.as_run(), old change, (old @tree).as_run())
+  }
+
+  claim if succeeds { result == :added(old @next_id, (old cues).size) }
+
   effect = Effect.added(@next_id, cues.size)
   max_in_leaf = pieces.max_text_in_leaf(change.page_size())
   var stored = List<Cue>()
-  for cue in take cues {
-    text = texts.store(edit change, take cue.text, max_in_leaf)
-    stored.push(Cue { id: @next_id, period: cue.period, text })
+  for at, new in take cues {
+    invariant @next_id == old @next_id + at
+    invariant same_pages(change, tree.as_pieces(stored), old change, [])
+    invariant every pages: Pages, cue: Entry {
+      if pages.agree() {
+        pages.copies_in(tree.as_pieces(stored), cue)
+          == Int(is_added((old cues)[..at], old @next_id, cue))
+      }
+    }
+
+    text = texts.store(edit change, take new.text, max_in_leaf)
+    stored.push(Cue { id: @next_id, period: new.period, text })
     @next_id += 1
   }
 

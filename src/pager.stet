@@ -352,6 +352,11 @@ pub fn Transaction.commit(take self, root: Root) -> Receipt {
 
   claim before Transaction.write_to(_, number, _) { (old self).may_write(number) }
   claim before publish(_, next) {
+    next.revision == (old self).base.header.revision + 1
+      and next.page_size == (old self).page_size()
+  }
+
+  claim before publish(_, next) {
     next.root == root and every pages: Pages, number: PageNumber {
       if pages.agree() {
         pages.times_spare(next, number) == (old self).times_spare(pages, number)
