@@ -1,4 +1,6 @@
 // The storage engine's interface: a file of cues that can be changed and queried.
+part rules
+
 import ./audit
 import ./fields { PageNumber, damaged, int_size }
 import ./header { Header, PageSize, Root }
@@ -32,33 +34,6 @@ fn decode_contents(root: Root) -> Contents {
   }
 
   fail damaged("its header is malformed")
-}
-
-spec fn contents_of(revision: Header) -> Contents {
-  decode_contents(revision.root) catch _ { Contents {} }
-}
-
-// How many times a revision holds a cue, at its times after every shift so far.
-spec fn copies(pages: Pages, revision: Header, cue: Entry) -> Int {
-  contents_of(revision).tree.copies(pages, cue)
-}
-
-// How many times a revision's tree or texts use a page.
-spec fn uses(pages: Pages, revision: Header, number: PageNumber) -> Int {
-  pages.uses_in(contents_of(revision).tree.as_run(), number)
-}
-
-// Whether each page has just one job: in the tree, in a text, in the free list or as a free page.
-spec fn has_one_job(pages: Pages, revision: Header, number: PageNumber) -> Bool {
-  uses(pages, revision, number) + pages.times_spare(revision, number) == 1
-}
-
-// A change writes only pages that are free in its base (see `Transaction`). Such a page is none of
-// those that the base needs, so a change that's cut short leaves the base whole.
-pub proof fn a_free_page_is_not_in_use(pages: Pages, revision: Header, number: PageNumber) {
-  require has_one_job(pages, revision, number), pages.times_free(revision, number) > 0
-  claim uses(pages, revision, number) == 0 and not pages.chain_from(revision.free_list).has(number)
-  claim pages.times_free(revision, number) == 1
 }
 
 // Tests use smaller pages, so that a few cues make a tall tree.
@@ -95,16 +70,6 @@ pub fn query(path: Path, period: Period) -> List<FoundCue> {
   var cues = decode_contents(snapshot.header.root).tree.search(snapshot, :overlapping(period))
   cues.sort_by(cue => (cue.period.start, cue.id))
   with_texts(snapshot, cues)
-}
-
-spec fn times_listed(found: [FoundCue], cue: Entry) -> Int {
-  found.count(each => model.entry(each.id, each.period, each.text.bytes) == cue)
-}
-
-spec fn is_by_start_and_id(found: [FoundCue]) -> Bool {
-  every at in 1..found.size {
-    (found[at - 1].period.start, found[at - 1].id) <= (found[at].period.start, found[at].id)
-  }
 }
 
 fn with_texts(snapshot: Snapshot, take cues: List<Cue>) -> List<FoundCue> {
@@ -156,40 +121,6 @@ pub type Request = add(List<NewCue>) | remove(CueId) | shift(starts: Period, off
 
 // Added cues get consecutive ids, in the order that they were given.
 pub type Effect = added(first_id: CueId, count: Size) | removed(CueId) | moved(count: Int)
-
-// How many copies of a cue there should be once a request is carried out.
-spec fn copies_after(request: Request, pages: Pages, before: Contents, cue: Entry) -> Int {
-  had = before.tree.copies(pages, cue)
-  match request {
-    :add(cues) => had + Int(is_added(cues, before.next_id, cue))
-    :remove(id) => if cue.id == id { 0 } else { had }
-    :shift(starts, offset) => {
-      origin = cue.moved(-offset)
-      stayed = if starts.start <= cue.start < starts.end { 0 } else { had }
-      arrived = if starts.start <= origin.start < starts.end {
-        before.tree.copies(pages, origin)
-      } else {
-        0
-      }
-
-      stayed + arrived
-    }
-  }
-}
-
-spec fn is_added(cues: [NewCue], first_id: Int, cue: Entry) -> Bool {
-  cues.get(cue.id - first_id) is some(new)
-    and model.entry(cue.id, new.period, new.text.bytes) == cue
-}
-
-spec fn is_carried_out(request: Request, before: Contents, after: Contents) -> Bool {
-  after.next_id == before.next_id + (if request is :add(cues) { cues.size } else { 0 })
-    and every pages: Pages, cue: Entry {
-      if pages.agree() {
-        after.tree.copies(pages, cue) == copies_after(request, pages, before, cue)
-      }
-    }
-}
 
 pub data Acknowledgment { effect: Effect, receipt: Receipt }
 
