@@ -84,6 +84,13 @@ test "a header with a wrong byte is refused" {
   expect decode(bytes) is none
 }
 
+test "a header of another version is refused, though it's whole" {
+  var bytes = copy Header { page_size: 4096, root: [] }.encode()[..checked_size]
+  bytes[magic.size - 1] = '2'
+  bytes.put_le32(crc.crc32(0, bytes))
+  expect decode(bytes) is none
+}
+
 // If this has to change, so does the version in `magic`.
 test "the layout is the one that existing files have" {
   free_list = PageRef { number: 3, checksum: 4 }

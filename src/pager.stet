@@ -149,6 +149,16 @@ fn recover(take file: io.File) -> Snapshot {
   claim before read_headers(read) { io.File.lock(read, shared: false) returned _ }
   claim if succeeds { io.File.lock(result.file, shared: false) returned _ }
 
+  // The only good copy of the header is never written over.
+  claim before write_header(_, place, _) {
+    any read_headers(_) returned (primary, mirror) {
+      match place {
+        :primary => mirror is not none
+        :mirror => primary is not none or io.File.sync returned _
+      }
+    }
+  }
+
   // A file whose end is missing isn't touched, and no page is ever cut off.
   claim before write_header(_, _, written) {
     any io.File.size(_) returned size { size >= end_of_pages(written) }
@@ -197,6 +207,11 @@ fn write_header(file: io.File, place: HeaderCopy, contents: Header) {
 }
 
 fn newer(primary: Header?, mirror: Header?) -> Header? {
+  claim result == primary or result == mirror
+  claim every found in [primary, mirror] {
+    if found is some(other) { result is some(chosen) and chosen.revision >= other.revision }
+  }
+
   (some(first), some(second)) = (primary, mirror) else return primary else mirror
   if second.revision > first.revision { second } else { first }
 }

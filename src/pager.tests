@@ -75,6 +75,50 @@ test "either copy of the header is enough, and the next change mends the other" 
   expect load() == "one"
 }
 
+test "a new file has both copies of the header" {
+  create("file", 4096, [])
+  flip_bit(each(HeaderCopy.all).offset + 20)
+  expect load() == ""
+}
+
+test "a stale copy of the header doesn't lose a change" {
+  start_with("one")
+  stale = copy io.read("file")[..header_size]
+  save("two")
+  at = each(HeaderCopy.all).offset
+  Fs.files["file"][at..at + header_size].copy_from(stale)
+  expect load() == "two"
+  expect begin("file").base.header.revision == 2
+}
+
+// If this has to change, so does the version in `header.magic`.
+test "the layout is the one that existing files have" {
+  start_with("one")
+  save("two")
+  file = io.read("file")
+  expect file.size == 8192 + 3 * 4096
+  expect file.starts_with("cuetree1") and file[4096..4608] == file[..512]
+  expect file[8192..].starts_with("one") and file[8192 + 4096..].starts_with("two")
+
+  // The free list has no next page, and four bytes that name page 1.
+  expect [0, 8, 16].map(at => file.load_le64(8192 + 2 * 4096 + at)) == [0, 4, 1]
+}
+
+test "a free page's number reads back, unless it isn't in the file" {
+  start_with("one")
+  var change = begin("file")
+  numbers: List<PageNumber> = [1, 0x1_0000, 0x0102_0304, 0xffff_ffff]
+  page = change.write_free_part(2, none, numbers)
+  expect change.base.read_free_list(page) fails Damaged { problem: "a free page isn't in the file" }
+
+  largest = Snapshot {
+    file: io.open("file"),
+    header: Header { ..change.base.header, page_count: 0xffff_ffff },
+  }
+
+  expect largest.read_free_list(page) == FreeListPage { free: numbers, next: none }
+}
+
 test "a damaged page is refused" {
   start_with("one")
   flip_bit(first_page_offset + each(0, 4095))
@@ -217,6 +261,12 @@ test "once a killed change has been shown, either copy of the header is enough t
   Disk.restart(each(0..10))
   flip_bit(each(HeaderCopy.all).offset + 20)
   expect load() == "two"
+}
+
+test "a failing disk isn't mistaken for a file that may not be written" {
+  start_with("one")
+  Disk.failing_calls = [0]
+  expect open_if_writable("file") fails io.Error { .. }
 }
 
 test "readers who find a killed change at the same time all show it" {
