@@ -31,7 +31,8 @@
 - A query doesn't show a change that a power cut could still take back. If it finds a commit that was
   cut short, it finishes that first, and this is the only time that it writes. A reader who may not
   write the file can only sync it, which isn't enough if the disk had failed during that commit.
-- A file that's shorter than its header says can't be changed.
+- A file that's shorter than its header says can't be changed, and fails `check`. A query still
+  answers if the pages that it needs are there.
 - Freed pages are reused, but the file doesn't shrink, and a removed cue's text may stay in it.
 - If one copy of the header is damaged, the other is used without a message, and the next change
   mends it.

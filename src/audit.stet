@@ -12,6 +12,7 @@ type Audit { next_id: CueId, pages: Set<Int> = Set(), ids: Set<Int> = Set() }
 // Fails unless the tree is balanced, each cue has an id of its own, and each page has just one use.
 // Checksums, spans, heights and order are checked as for any other read.
 pub fn check(snapshot: Snapshot, tree: Tree, next_id: CueId) {
+  snapshot.check_size()
   var audit = Audit { next_id }
   if tree.root is some(root) { audit.visit_branch(snapshot, root, min_fill: 0) }
   audit.visit_free_list(snapshot)

@@ -166,6 +166,66 @@ test "damage anywhere in the file gives an error or the right answer" {
   expect errors > 0
 }
 
+test "a change to a damaged file gives an error or the right result" {
+  var model = new_model(), rng = random.new(5)
+  model.add(random_cues(edit rng, 60, 1000))
+  model.shift(300, 700, 150)
+  long_text = model.cues.first_where(cue => cue.text.size > 500) else panic("a few texts are long")
+  request = each(
+    Request.shift(Period { start: 200, end: 600 }, 75),
+    Request.remove(long_text.id),
+    Request.add(random_cues(edit rng, 10, 1000)),
+  )
+  sound = Fs.files["film"]
+  before = query("film", times.all_time)
+  effect = apply("film", request).effect
+  after = query("film", times.all_time)
+
+  var refusals = 0
+  for at in 0..sound.size by 256 {
+    Fs.files["film"] = sound
+    Fs.files["film"][at] ^= 0x10
+    var expected = after
+    expect effect == (apply("film", request).effect catch Damaged(_) {
+      expected = before
+      refusals += 1
+      effect
+    })
+
+    found = query("film", times.all_time) catch Damaged(_) { continue }
+    expect found == expected
+  }
+
+  expect refusals > 0
+}
+
+test "a header that has no index in it is damaged, and isn't taken for an empty one" {
+  no_id: Root = List.filled(10, u8(0))
+  pager.create("film", 512, each(no_id, []))
+  expect query("film", times.all_time) fails Damaged { .. }
+  expect apply("film", :add([])) fails Damaged { .. }
+}
+
+test "a check notices a cue whose id is still to be given out" {
+  create("film", page_size: 512)
+  var change = pager.begin("film"), contents = Contents {}
+  _ = contents.add(edit change, [NewCue { period: times.all_time, text: "" }])
+  _ = change.commit(Contents { ..contents, next_id: 1 }.encode())
+  expect check("film") fails Damaged { problem: "id 1 is given out twice" }
+}
+
+test "a check notices that the end is missing, even if only a free page was there" {
+  var model = new_model()
+  model.add([NewCue { period: Period { start: 0, end: 1 }, text: "" }])
+  model.shift(0, 1, 1)
+  model.shift(1, 2, 1)
+  model.shift(2, 3, 1)
+  size = Fs.files["film"].size - 512
+  Fs.files["film"].truncate(size)
+  model.query(0, times.max_time)
+  expect check("film") fails Damaged { problem: "its end is missing" }
+}
+
 // 5,000 cues, one every 10 ms, in over 500 pages on five levels.
 fn create_long_film() {
   var model = new_model()
@@ -193,6 +253,21 @@ test "where a stretch lands among other cues, only that part is rewritten" {
 
   // The first 100 of these 2,500 land between unmoved ones, which makes 20 leaves.
   expect pages_to_shift(125_000, 150_000, -1005) <= 45
+}
+
+test "adding or removing a cue writes only the pages on its way" {
+  create_long_film()
+  cue = NewCue { period: Period { start: 125_005, end: 125_006 }, text: "" }
+  expect apply("film", :add([cue])).receipt.pages_written <= 11
+  expect apply("film", :remove(each(1, 2500, 5000, 5001))).receipt.pages_written <= 11
+}
+
+test "removing a cue writes few pages, even if ids are far from the order of the times" {
+  var model = new_model(), rng = random.new(6)
+  model.add(random_cues(edit rng, 3000, 100_000))
+  last = model.cues.filter(cue => 1000 < cue.id < 2000).max_by(cue => cue.period.start)
+    else panic("there are cues")
+  expect apply("film", :remove(last.id)).receipt.pages_written <= 11
 }
 
 test "a query reads only the pages on its way, and writes none" {

@@ -115,6 +115,26 @@ test "status and check show the revision and the size" with scenarios {
   })
 }
 
+test "a check finds damage that a status doesn't read" with scenarios {
+  with_empty_film(() => {
+    _ = output_of("film add 1 2 a")
+    var contents = read_file_bytes("film") else panic("it was just made")
+    contents[8192] ^= 1
+    write_file("film", contents)
+    expect output_of("film status") == "revision 1: 1 cue in 1 page\n"
+    expect run_command("film {each("check", "query 0 end")}")
+      == failure(3, "film is damaged: page 1 has a bad checksum")
+  })
+}
+
+test "the word end reaches the last time that there is" with scenarios {
+  with_empty_film(() => {
+    _ = output_of("film add 999999999999999.999 end last")
+    expect output_of("film shift 0 end -999999999999999").contains("moved 1 cue")
+    expect output_of("film query 0 end") == "1\t00:00:00.999\t00:00:01.000\tlast\n"
+  })
+}
+
 test "an import numbers its cues in the order of their lines" with scenarios {
   with_empty_film(() => {
     expect output_of("film import", "5\t6\ttwo\\nlines\r\n\n0:01,5\t2\t")
@@ -203,6 +223,9 @@ test "whatever fails, a retried shift is applied exactly once, and lasts" with s
     if first.exit_code == 0 or retry.exit_code != 0 {
       expect retry == failure(1, "the index is at revision 3, not 2")
     }
+
+    // Only 4 says that the change may have been saved.
+    if 1 <= first.exit_code <= 3 { expect retry.exit_code == 0 }
 
     power_loss()
     expect output_of("film query 0 end") == output_of("control query 0 end")

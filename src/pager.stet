@@ -171,8 +171,7 @@ fn recover(take file: io.File) -> Snapshot {
   file.lock()
   (primary, mirror) = read_headers(file)
   current = newer(primary, mirror) else fail no_header()
-  size = page_offset(current.page_size, current.page_count + 1)
-  if file.size() < size { fail damaged("its end is missing") }
+  fail_if_short(file, current)
 
   // What was just read may only be in the system's cache, even after a later sync, if an earlier
   // one failed. The primary has to be on the disk before the last revision's pages are reused,
@@ -184,9 +183,17 @@ fn recover(take file: io.File) -> Snapshot {
   }
 
   write_header(file, :mirror, current)
-  if file.size() > size { file.resize(size) }
+  if file.size() > size_needed(current) { file.resize(size_needed(current)) }
   Snapshot { file, header: current }
 }
+
+fn size_needed(revision: Header) -> Int { page_offset(revision.page_size, revision.page_count + 1) }
+
+fn fail_if_short(file: io.File, revision: Header) {
+  if file.size() < size_needed(revision) { fail damaged("its end is missing") }
+}
+
+pub fn Snapshot.check_size(self) { fail_if_short(@file, @header) }
 
 fn no_header() -> fields.Damaged {
   damaged("it isn't a cue index, or both its headers are lost")
