@@ -170,6 +170,10 @@ pub spec fn same_pages(
   }
 }
 
+pub proof fn cues_are_in_their_span(pages: Pages, piece: Piece, cue: Entry) {
+  claim pages.copies(piece, cue) == 0 or spans.covers(piece.span(), cue.id, cue.start, cue.end)
+}
+
 // Noting a shift on a piece moves every cue beneath it.
 pub proof fn moving_moves_cues(pages: Pages, before: Piece, after: Piece, offset: Int, cue: Entry) {
   require pieces.is_moved(before, after, offset)

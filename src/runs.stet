@@ -3,7 +3,7 @@ import ./branches
 import ./model { Entry, Pages, same_cues, same_pages }
 import ./pager { Transaction }
 import ./pieces { Piece, cue_count, in_order }
-import ./spans { Selection, Span }
+import ./spans { Selection, Share, Span }
 import ./times
 
 pub data Cut { selected: List<Piece>, rest: List<Piece> }
@@ -52,7 +52,23 @@ pub fn cut(edit change: Transaction, take run: List<Piece>, selection: Selection
     }
   }
 
+  proof judged_with_its_run(selected, selection, :all)
+  proof judged_with_its_run(rest, selection, :nothing)
   Cut { selected, rest }
+}
+
+// If a selection says the same of every piece in a run, that's true of every cue beneath them.
+proof fn judged_with_its_run(run: [Piece], selection: Selection, share: Share) {
+  require share != :unknown, every piece in run { selection.share_of(piece.span()) == share }
+  claim every pages: Pages, cue: Entry {
+    if spans.selects(selection, cue.id, cue.start) != (share == :all) {
+      pages.copies_in(run, cue) == 0
+    }
+  } by {
+    prove every piece in run { pages.copies(piece, cue) == 0 } by {
+      model.cues_are_in_their_span(pages, piece, cue)
+    }
+  }
 }
 
 // Merges two runs. A branch is taken apart only if the other run has a start inside it, so a
