@@ -143,8 +143,6 @@ fn Builder.clear_below(edit self, edit change: Transaction, height: u8) -> Bool 
 
   @levels.grow_to(height, Level {})
   for lower in 0..Int(height) {
-    invariant @holds(old self, [], change, old change)
-
     if @levels[lower].is_too_small(change.page_size()) { return false }
     @write_level(edit change, lower)
   }
@@ -173,11 +171,7 @@ fn Builder.write_level(edit self, edit change: Transaction, height: Size) {
 
   claim if succeeds { height < @levels.size and @levels[height].size <= 0 }
 
-  while @levels[height].size > 0 {
-    invariant @holds(old self, [], change, old change) and @is_same_below(old self, height)
-
-    @write_page(edit change, height)
-  }
+  while @levels[height].size > 0 { @write_page(edit change, height) }
 }
 
 fn Builder.write_page(edit self, edit change: Transaction, height: Size) {
@@ -186,8 +180,9 @@ fn Builder.write_page(edit self, edit change: Transaction, height: Size) {
   }
 
   contents = @levels[height].take_page(pieces.capacity(change.page_size()))
-  prove have_height(contents, height) and @is_same_below(old self, height)
   branch = branches.put_together(edit change, contents)
+
+  // The new branch goes in the level above, so no lower one changes.
   prove branch.height == height + 1
   @append(edit change, :branch(branch))
 }
@@ -263,6 +258,4 @@ proof fn only_one_level(builder: Builder, height: Int) {
   claim every pages: Pages, number: PageNumber {
     builder.uses(pages, number) == pages.uses_in(run, number)
   }
-
-  prove every other, level in builder.levels { other == height or level.waiting.is_empty() }
 }

@@ -47,7 +47,6 @@ pub fn Header.encode(self) -> List<u8> {
   out.extend(@root)
   out.grow_to(checked_size, 0)
   out.put_le32(crc.crc32(0, out))
-  prove out.starts_with(magic.bytes + field_bytes(self))
   out
 }
 

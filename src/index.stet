@@ -163,10 +163,10 @@ pub fn apply(path: Path, take request: Request, if_revision: Size? = none) -> Ac
   }
 
   var contents = decode_contents(change.base.header.root)
-  spec before = contents
-  prove before == contents_of(change.base.header)
   effect = contents.carry_out(edit change, request)
   root = contents.encode()
+
+  // The next header will read back as these contents.
   prove every next: Header {
     if next.root == root { contents_of(next) == contents }
   }

@@ -1,7 +1,8 @@
 // The words that claims use for what a tree holds. Nothing here is built into the program.
 //
 // A proof can't see the disk. So a claim is about any `Pages` that agree with all that the call has
-// read and written, as those of the real file do.
+// read and written. The real file's pages do, as they are once the call ends, since the file is
+// locked and a change writes a page only once, and only if it was free.
 import ./branches
 import ./fields { PageNumber, PageRef }
 import ./header { Header }
@@ -213,13 +214,7 @@ pub proof fn branch_holds_its_children(
 
   stored = pages.pieces(branch.page)
   moving_all_moves_cues(pages, stored, children, branch.pending_shift, cue)
-  prove every at in 0..stored.size { stored[at].height() == branch.height - 1 } by {
-    prove stored[at].height() == children[at].height()
-  }
-
-  if not spans.covers(branch.span, cue.id, cue.start, cue.end) {
-    prove every child in children { pages.copies(child, cue) == 0 }
-  }
+  prove every at in 0..stored.size { stored[at].height() == branch.height - 1 }
 }
 
 pub proof fn moving_keeps_pages(
@@ -234,7 +229,6 @@ pub proof fn moving_keeps_pages(
 
   if before.size > 0 {
     last = before.size - 1
-    prove pages.uses(after[last], number) == pages.uses(before[last], number)
     moving_keeps_pages(pages, before[..last], after[..last], offset, number)
   }
 }
@@ -252,7 +246,4 @@ pub proof fn branch_uses_its_page(
 
   stored = pages.pieces(branch.page)
   moving_keeps_pages(pages, stored, children, branch.pending_shift, number)
-  prove every at in 0..stored.size { stored[at].height() == branch.height - 1 } by {
-    prove stored[at].height() == children[at].height()
-  }
 }

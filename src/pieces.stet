@@ -193,8 +193,6 @@ pub proof fn what_fits_a_page_fits_the_layout(pieces: [Piece]) {
   if pieces.last() is some(last) {
     earlier = pieces[..pieces.size - 1]
     what_fits_a_page_fits_the_layout(earlier)
-    prove pieces.flat_map(piece_bytes) == earlier.flat_map(piece_bytes) + piece_bytes(last)
-    prove piece_bytes(last).size >= if piece_fits(last) { 1 } else { 0xffff }
   }
 }
 

@@ -65,6 +65,7 @@ proof fn judged_with_its_run(run: [Piece], selection: Selection, share: Share) {
       pages.copies_in(run, cue) == 0
     }
   } by {
+    // A piece is judged by its span, and holds no cue outside that.
     prove every piece in run { pages.copies(piece, cue) == 0 } by {
       model.cues_are_in_their_span(pages, piece, cue)
     }

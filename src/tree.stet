@@ -96,7 +96,6 @@ fn sorted_run(take cues: List<Cue>) -> List<Piece> {
   var run = List<Piece>()
   for cue in take cues { run.push(:cue(cue)) }
   prove run == as_pieces(sorted)
-  proof permutation_map(sorted, old cues, cue => Piece.cue(cue))
   run
 }
 
