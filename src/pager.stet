@@ -92,7 +92,9 @@ pub fn create(path: Path, page_size: PageSize, root: Root) {
 // Waits for any change in progress, and keeps out later ones.
 pub fn open(path: Path) -> Snapshot {
   claim before read_headers(file) { io.File.lock(file) returned _ }
-  claim if succeeds { io.File.lock(result.file) returned _ }
+  claim if succeeds {
+    io.File.lock(result.file) returned _ and is_latest(result.header)
+  }
 
   // A header that only one copy has is synced before it's shown.
   claim if succeeds {
@@ -129,6 +131,7 @@ fn open_if_writable(path: Path) -> io.File? {
 
 // Waits for the file's other users, and keeps them out.
 pub fn begin(path: Path) -> Transaction {
+  claim if succeeds { is_latest(result.base.header) }
   claim every pages: Pages, number: PageNumber {
     if succeeds {
       result.times_writable(pages, number) == pages.times_free(result.base.header, number)
@@ -147,7 +150,11 @@ pub fn begin(path: Path) -> Transaction {
 // sync the file before it relies on the mirror.
 fn recover(take file: io.File) -> Snapshot {
   claim before read_headers(read) { io.File.lock(read, shared: false) returned _ }
-  claim if succeeds { io.File.lock(result.file, shared: false) returned _ }
+  claim if succeeds {
+    io.File.lock(result.file, shared: false) returned _ and is_latest(result.header)
+  }
+
+  claim before write_header(_, _, written) { is_latest(written) }
 
   // The only good copy of the header is never written over.
   claim before write_header(_, place, _) {
@@ -223,6 +230,10 @@ fn newer(primary: Header?, mirror: Header?) -> Header? {
   if second.revision > first.revision { second } else { first }
 }
 
+spec fn is_latest(revision: Header) -> Bool {
+  last read_headers returned (primary, mirror) and newer(primary, mirror) == revision
+}
+
 fn page_offset(page_size: PageSize, number: Int) -> Int {
   first_page_offset + (number - 1) * page_size
 }
@@ -261,6 +272,11 @@ pub fn Transaction.page_size(self) -> PageSize { @base.header.page_size }
 // Writes a new page, which can be read back through `base` at once.
 pub fn Transaction.write(edit self, take contents: List<u8>) -> PageRef {
   claim before Transaction.write_to(_, number, _) { (old self).may_write(number) }
+  claim Transaction.write_to.calls.size <= 1
+  claim if succeeds {
+    any Transaction.write_to(_, _, bytes) returned page { page == result and bytes == old contents }
+  }
+
   claim if succeeds {
     @has_taken(old self, [result.number]) and (old contents).size <= @page_size()
   }
