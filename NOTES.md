@@ -28,9 +28,10 @@
   it is refused. A file has fewer than 2^32 pages, which is 16 TiB.
 - A comma may stand for a time's decimal point. An import skips empty lines, and accepts CR LF.
 - A command waits for as long as another has the file locked. Queries share the lock.
-- A query doesn't show a change that a power cut could still take back. If it finds a commit that was
-  cut short, it finishes that first, and this is the only time that it writes. A reader who may not
-  write the file can only sync it, which isn't enough if the disk had failed during that commit.
+- A query doesn't show a change that a power cut could still take back. If it finds a commit that
+  stopped between the header's two copies, it finishes that first, and so do `status` and `check`.
+  That's the only time that they write. A reader who may not write the file can only sync it, which
+  isn't enough if the disk had failed during that commit.
 - A file that's shorter than its header says can't be changed, and fails `check`. A query still
   answers if the pages that it needs are there.
 - Freed pages are reused, but the file doesn't shrink, and a removed cue's text may stay in it.

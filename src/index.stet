@@ -163,10 +163,13 @@ pub fn apply(path: Path, take request: Request, if_revision: Size? = none) -> Ac
   }
 
   var contents = decode_contents(change.base.header.root)
-  effect = contents.carry_out(edit change, request)
-  root = contents.encode()
 
-  // The next header will read back as these contents.
+  // These steps tie the two headers to the contents, which keeps the proof short.
+  spec base = change.base.header
+  prove contents == contents_of(base)
+  effect = contents.carry_out(edit change, request)
+  prove is_carried_out(old request, contents_of(base), contents)
+  root = contents.encode()
   prove every next: Header {
     if next.root == root { contents_of(next) == contents }
   }

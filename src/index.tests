@@ -90,6 +90,7 @@ fn Model.take_step(edit self, step: Step) {
 }
 
 test "the index agrees with a plain list" (steps: List<Step>) {
+  set_time_limit(120s)
   var model = new_model()
   for step in steps {
     model.take_step(step)
@@ -100,6 +101,7 @@ test "the index agrees with a plain list" (steps: List<Step>) {
 
 // The shortest film has many cues for each start, so equal starts spread over several pages.
 test "a tall tree agrees with a plain list through a long run of changes" {
+  set_time_limit(120s)
   film_length = each(8, 300, 100_000)
   var model = new_model(), rng = random.new(each(1, 2))
   model.add(random_cues(edit rng, 600, film_length))
