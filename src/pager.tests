@@ -285,3 +285,18 @@ test "a file whose end is missing is never changed" {
   expect begin("file") fails Damaged { problem: "its end is missing" }
   expect io.read("file") == before
 }
+
+test "a kill and a power cut after a torn primary don't cost the other copy too" {
+  start_with("one")
+  flip_bit(HeaderCopy.primary.offset + 20)
+  Disk.snapshot_at = each(0..4)
+  save("two")
+
+  with Fs, Disk, FileInfo, FileControl = Disk.at_snapshot() {
+    Disk.garbles_torn_writes = true
+    Disk.power_loss_after = each(0..4)
+    expect save("three") fails _
+    Disk.restart(each(0..40))
+    expect ["one", "two", "three"].has(load())
+  }
+}
