@@ -166,6 +166,12 @@ fn recover(take file: io.File) -> Snapshot {
     }
   }
 
+  // What's read may only be in the system's cache. If the primary were ever made to match the
+  // mirror, two equal copies wouldn't show which of them is safe to write over.
+  claim before write_header(_, place, written) {
+    any read_headers(_) returned (_, mirror) { place == :mirror or mirror != written }
+  }
+
   // A file whose end is missing isn't touched, and no page is ever cut off.
   claim before write_header(_, _, written) {
     any io.File.size(_) returned size { size >= end_of_pages(written) }

@@ -300,3 +300,117 @@ test "a kill and a power cut after a torn primary don't cost the other copy too"
     expect ["one", "two", "three"].has(load())
   }
 }
+
+// ## Any run of faults
+
+// A disk on which nothing is running, and the last revision that a caller was told is saved.
+type Aftermath { disk: FakeDisk, promised: Int }
+
+type Command = change | query
+
+// Returns the revision that the command promises, if there is one. Each word is its revision.
+fn Command.run(self) -> Int? {
+  match self {
+    :change => {
+      var change = begin("file")
+      root = write_word(edit change, "{change.base.header.revision + 1}")
+      change.commit(root).revision
+    }
+    :query => {
+      _ = load()
+      none
+    }
+  }
+}
+
+type Fault = kill | failed_sync | failed_write
+
+// Runs a command on a copy of the disk, with a fault after `count` operations. Also returns whether
+// the command got as far as that.
+fn Aftermath.after_command(self, command: Command, fault: Fault, count: Int) -> (Aftermath, Bool) {
+  with Fs, Disk, FileInfo, FileControl = @disk.at_snapshot() {
+    match fault {
+      :kill => Disk.snapshot_at = count
+      :failed_sync => Disk.syncs_before_failure = count
+      :failed_write => Disk.failing_changes = [count]
+    }
+
+    var has_failed = false
+    promise = command.run() catch io.Error(_) | InDoubt(_) {
+      has_failed = true
+      none
+    }
+
+    met_fault = has_failed or Disk.has_snapshot()
+    promised = if met_fault { @promised } else { promise else @promised }
+    (Disk.syncs_before_failure, Disk.failing_changes) = (none, [])
+    (Aftermath { disk: Disk.at_snapshot(), promised }, met_fault)
+  }
+}
+
+// What any command can leave, with any fault at any point, or with none.
+fn Aftermath.after_commands(self) -> List<Aftermath> {
+  var found = List<Aftermath>()
+  for command in Command.all {
+    for fault in Fault.all {
+      var count = 0
+      loop {
+        (next, met_fault) = @after_command(command, fault, count)
+        found.push(next)
+        if not met_fault { break }
+        count += 1
+      }
+    }
+  }
+
+  found
+}
+
+// Each seed loses, keeps or garbles different writes among those that weren't synced.
+fn Aftermath.after_power_cuts(self) -> List<Aftermath> {
+  List.filled_by(40, seed => {
+    var disk = @disk.at_snapshot()
+    disk.garbles_torn_writes = true
+    disk.restart(seed)
+    Aftermath { disk, promised: @promised }
+  })
+}
+
+// How far the two copies of the header are behind the newer, and whether that one was promised.
+fn Aftermath.headers(self) -> Text {
+  contents = @disk.files["file"]
+  copies = HeaderCopy.all.map(place => header.decode(contents[place.offset..][..header_size]))
+  latest = newer(copies[0], copies[1]) else panic("both copies of the header are lost")
+  lags = copies.map(found => {
+    if found is some(whole) { "{latest.revision - whole.revision}" } else { "torn" }
+  })
+
+  "{lags} {latest.revision == @promised}"
+}
+
+fn Aftermath.expect_promise_kept(self) {
+  with Fs, Disk, FileInfo, FileControl = @disk.at_snapshot() {
+    snapshot = open("file")
+    expect snapshot.header.revision >= @promised
+    expect word_in(snapshot) == "{snapshot.header.revision}"
+  }
+}
+
+// This goes on from each new kind of state until there are no more. Kinds are told apart by their
+// headers, as they read now and as power cuts would leave them.
+test "no run of kills, power cuts and disk failures loses a revision that was promised" {
+  set_time_limit(120s)
+  start_with("1")
+  var seen = Set<List<Text>>()
+  var waiting: List<Aftermath> = [Aftermath { disk: Disk.at_snapshot(), promised: 1 }]
+  while waiting.pop() is some(state) {
+    state.expect_promise_kept()
+    cuts = state.after_power_cuts()
+    kind =
+      [state.headers(), cuts[0].headers()] + Set.of(cuts.map(cut => cut.headers())).keys().sorted()
+    if seen.has(kind) { continue }
+    seen.add(kind)
+    waiting.append(cuts)
+    waiting.append(state.after_commands())
+  }
+}
