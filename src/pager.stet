@@ -156,12 +156,12 @@ fn recover(take file: io.File) -> Snapshot {
 
   claim before write_header(_, _, written) { is_latest(written) }
 
-  // The only good copy of the header is never written over.
+  // A copy of the header is written over only if the other is whole.
   claim before write_header(_, place, _) {
     any read_headers(_) returned (primary, mirror) {
       match place {
         :primary => mirror is not none
-        :mirror => primary is not none or io.File.sync returned _
+        :mirror => primary is not none
       }
     }
   }
@@ -178,7 +178,10 @@ fn recover(take file: io.File) -> Snapshot {
   }
 
   claim before io.File.resize(_, size) {
-    any write_header(_, _, written) returned _ { size == end_of_pages(written) }
+    last read_headers returned (primary, mirror)
+      and newer(primary, mirror) is some(latest)
+      and size == end_of_pages(latest)
+      and any io.File.size(_) returned had { had >= size }
   }
 
   file.lock()
@@ -189,13 +192,17 @@ fn recover(take file: io.File) -> Snapshot {
   // What was just read may only be in the system's cache, even after a later sync, if an earlier
   // one failed. The primary has to be on the disk before the last revision's pages are reused,
   // which it is if anyone got as far as the mirror. The mirror has to be there before the primary
-  // is next written, and the sync of a change's pages sees to that.
-  if primary != current or (mirror is not none and mirror != current) {
-    write_header(file, :primary, current)
-    file.sync()
+  // is next written, and the sync of a change's pages sees to that. If the mirror is the only good
+  // copy, neither is touched, and the next commit mends the primary.
+  if primary == current {
+    if mirror is not none and mirror != current {
+      write_header(file, :primary, current)
+      file.sync()
+    }
+
+    write_header(file, :mirror, current)
   }
 
-  write_header(file, :mirror, current)
   if file.size() > size_needed(current) { file.resize(size_needed(current)) }
   Snapshot { file, header: current }
 }

@@ -70,9 +70,9 @@ test "either copy of the header is enough, and the next change mends the other" 
   flip_bit(each(HeaderCopy.all).offset + 20)
   expect load() == "one"
 
-  _ = begin("file")
+  save("two")
   flip_bit(each(HeaderCopy.all).offset + 30)
-  expect load() == "one"
+  expect load() == "two"
 }
 
 test "a new file has both copies of the header" {
