@@ -280,3 +280,23 @@ test "a query reads only the pages on its way, and writes none" {
   expect 0 < Disk.read_at.calls.size - reads <= 10
   expect Disk.changes_tried == changes
 }
+
+test "once a retry has been refused, power cuts don't take back the first try" {
+  set_time_limit(120s)
+  var model = new_model()
+  model.add([NewCue { period: Period { start: 0, end: 1 }, text: "" }])
+  shift = Request.shift(times.all_time, 5)
+  Disk.snapshot_at = each(0..10)
+  _ = apply("film", shift, if_revision: 1)
+
+  with Fs, Disk, FileInfo, FileControl = Disk.at_snapshot() {
+    _ = apply("film", shift, if_revision: 1) catch WrongRevision(_) {}
+    Disk.restart(0)
+
+    Disk.garbles_torn_writes = true
+    Disk.power_loss_after = each(0..3)
+    _ = status("film") catch _ {}
+    Disk.restart(each(0..20))
+    expect query("film", times.all_time).map(cue => cue.period.start) == [5]
+  }
+}
