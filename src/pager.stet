@@ -132,6 +132,12 @@ fn open_if_writable(path: Path) -> io.File? {
 // Waits for the file's other users, and keeps them out.
 pub fn begin(path: Path) -> Transaction {
   claim if succeeds { is_latest(result.base.header) }
+
+  // Even a refusal tells its caller what's been saved, so nothing is left unsynced.
+  claim if succeeds {
+    after io.File.write_at(_, _, _) returned _ { io.File.sync returned _ }
+  }
+
   claim every pages: Pages, number: PageNumber {
     if succeeds {
       result.times_writable(pages, number) == pages.times_free(result.base.header, number)

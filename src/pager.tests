@@ -306,7 +306,7 @@ test "a kill and a power cut after a torn primary don't cost the other copy too"
 // A disk on which nothing is running, and the last revision that a caller was told is saved.
 type Aftermath { disk: FakeDisk, promised: Int }
 
-type Command = change | query
+type Command = change | refused_change | query
 
 // Returns the revision that the command promises, if there is one. Each word is its revision.
 fn Command.run(self) -> Int? {
@@ -316,6 +316,8 @@ fn Command.run(self) -> Int? {
       root = write_word(edit change, "{change.base.header.revision + 1}")
       change.commit(root).revision
     }
+    // Its caller learns the revision, and takes it that there's no need to retry.
+    :refused_change => begin("file").base.header.revision
     :query => {
       _ = load()
       none
