@@ -112,9 +112,7 @@ pub fn open(path: Path) -> Snapshot {
   // save a header whose first sync failed, so a reader who may write finishes the commit.
   if is_half_committed(primary, mirror) and open_if_writable(path) is some(writable) {
     _ = take file
-    snapshot = recover(writable)
-    snapshot.file.sync()
-    return snapshot
+    return recover(writable)
   }
 
   if primary != mirror { file.sync() }
@@ -152,12 +150,16 @@ pub fn begin(path: Path) -> Transaction {
   Transaction { page_count: base.header.page_count, unread_free_list: base.header.free_list, base }
 }
 
-// Takes the file for itself, and tidies up after any change that was cut short. The caller has to
-// sync the file before it relies on the mirror.
+// Takes the file for itself, and tidies up after any change that was cut short.
 fn recover(take file: io.File) -> Snapshot {
   claim before read_headers(read) { io.File.lock(read, shared: false) returned _ }
   claim if succeeds {
     io.File.lock(result.file, shared: false) returned _ and is_latest(result.header)
+  }
+
+  claim if succeeds {
+    io.File.sync(result.file) returned _
+      and after io.File.write_at(_, _, _) returned _ { io.File.sync returned _ }
   }
 
   claim before write_header(_, _, written) { is_latest(written) }
@@ -198,7 +200,7 @@ fn recover(take file: io.File) -> Snapshot {
   // What was just read may only be in the system's cache, even after a later sync, if an earlier
   // one failed. The primary has to be on the disk before the last revision's pages are reused,
   // which it is if anyone got as far as the mirror. The mirror has to be there before the primary
-  // is next written, and the sync of a change's pages sees to that. If the mirror is the only good
+  // is next written, and before a caller is told of this revision. If the mirror is the only good
   // copy, neither is touched, and the next commit mends the primary.
   if primary == current {
     if mirror is not none and mirror != current {
@@ -210,6 +212,7 @@ fn recover(take file: io.File) -> Snapshot {
   }
 
   if file.size() > size_needed(current) { file.resize(size_needed(current)) }
+  file.sync()
   Snapshot { file, header: current }
 }
 

@@ -177,12 +177,12 @@ test "a long free list gives back every page once" {
 test "a change that builds on a failed sync loses nothing in a power cut" {
   start_with("0")
   save("1")
-  Disk.syncs_before_failure = each(0..3)
+  Disk.syncs_before_failure = each(0..4)
   expect save("2") fails _
   Disk.syncs_before_failure = none
 
   Disk.garbles_torn_writes = true
-  Disk.power_loss_after = each(0..12)
+  Disk.power_loss_after = each(0..13)
   var possible: List<Text> = ["3"]
   save("3") catch _ { possible = ["1", "2", "3"] }
   Disk.restart(each(0..10))
@@ -246,7 +246,7 @@ test "once a killed change has been shown, a power cut doesn't take it back" {
 
 test "once a change whose sync failed has been shown, a power cut doesn't take it back" {
   start_with("one")
-  Disk.syncs_before_failure = each(0..3)
+  Disk.syncs_before_failure = each(0..4)
   expect save("two") fails _
   Disk.syncs_before_failure = none
   shown = load()
