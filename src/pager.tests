@@ -416,3 +416,19 @@ test "no run of kills, power cuts and disk failures loses a revision that was pr
     waiting.append(state.after_commands())
   }
 }
+
+// ## Names
+
+test "a change made through a link survives a power cut, even if the file's maker was killed" {
+  for folder in ["films", "links"] { io.make_folders("./{folder}") }
+  file_details.make_symlink("../films/file", "links/file")
+  Disk.snapshot_at = each(0..8)
+  create("films/file", 4096, [])
+
+  with Fs, Disk, FileInfo, FileControl = Disk.at_snapshot() {
+    if not io.exists("films/file") { return }
+    _ = begin("links/file").commit([])
+    Disk.restart(each(0..10))
+    expect open("films/file").header.revision == 1
+  }
+}
