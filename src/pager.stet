@@ -7,6 +7,7 @@
 // The header is kept twice. The primary copy is written and synced first, and then the mirror, so
 // one is whole whenever the other is torn, and either is enough to find an acknowledged change.
 import crc
+import file_details
 import io
 import ./fields { PageNumber, PageRef, damaged }
 import ./header { Header, PageCount, PageSize, Root, header_size }
@@ -146,8 +147,13 @@ pub fn begin(path: Path) -> Transaction {
   base = recover(io.open_to_write(path, create: false))
 
   // Whoever made the file may have been killed before its name was synced.
-  if base.header.revision == 0 { io.sync_parent(path) }
+  if base.header.revision == 0 { io.sync_parent(through_links(path)) }
   Transaction { page_count: base.header.page_count, unread_free_list: base.header.free_list, base }
+}
+
+// Some links can be opened but not resolved, such as those in /proc.
+fn through_links(path: Path) -> Path {
+  file_details.resolve_link(path) catch io.Error { reason: :denied, .. } { path }
 }
 
 // Takes the file for itself, and tidies up after any change that was cut short.

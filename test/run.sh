@@ -25,3 +25,11 @@ expect_out '1\t00:00:01.000\t00:00:03.000\t- Who?\\n- Me.\n'
 expect_exit 2 films/a add 1 3 "$(printf 'caf\351')"
 expect_exit 3 films/a init
 expect_exit 3 films/missing query 0 end
+
+# A file's first change works through any link, even one that the program may not resolve.
+ln -s films/b link
+for name in link /proc/self/fd/7; do
+  rm -f films/b
+  expect_exit 0 films/b init
+  if [ "$name" = link ] || [ -d /proc/self/fd ]; then expect_exit 0 "$name" add 1 3 x 7<> films/b; fi
+done
