@@ -263,6 +263,36 @@ test "once a killed change has been shown, either copy of the header is enough t
   expect load() == "two"
 }
 
+// Such a disk is read-only, as a DVD or a squashfs image is.
+test "a disk that has no sync can be read, even if the copies of the header differ" {
+  start_with("one")
+  match each(0..3) {
+    0 => save_until_primary("two")
+    place => {
+      save("two")
+      flip_bit(HeaderCopy.all[place - 1].offset + 20)
+    }
+  }
+
+  make_read_only()
+  Disk.sync_yielding.answer_next(:failed(:invalid))
+  expect load() == "two"
+}
+
+test "a reader whose sync fails shows nothing" {
+  start_with("one")
+  save_until_primary("two")
+  make_read_only()
+  Disk.sync_yielding.answer_next(:failed(each(:other, :full, :read_only)))
+  expect load() fails io.Error { .. }
+}
+
+test "a file on a read-only mount is one that may not be written" {
+  start_with("one")
+  Disk.open.answer_next(:failed(:read_only))
+  expect open_if_writable("file") is none
+}
+
 test "a failing disk isn't mistaken for a file that may not be written" {
   start_with("one")
   Disk.failing_calls = [0]
