@@ -97,10 +97,12 @@ pub fn open(path: Path) -> Snapshot {
     io.File.lock(result.file) returned _ and is_latest(result.header)
   }
 
-  // A header that only one copy has is synced before it's shown.
+  // A header that only one copy has is synced before it's shown, if the disk can sync.
   claim if succeeds {
     after read_headers(_) returned (primary, mirror) {
-      primary == mirror or io.File.sync(result.file) returned _
+      primary == mirror
+        or io.File.sync(result.file) returned _
+        or io.File.sync(result.file) failed io.Error { reason: :invalid, .. }
     }
   }
 
@@ -116,7 +118,11 @@ pub fn open(path: Path) -> Snapshot {
     return recover(writable)
   }
 
-  if primary != mirror { file.sync() }
+  // A disk that has no sync, such as a DVD, has nothing to lose.
+  if primary != mirror {
+    file.sync() catch io.Error { reason: :invalid, .. } {}
+  }
+
   Snapshot { file, header: current }
 }
 
