@@ -8,6 +8,22 @@
 - **What about a shift that was killed before its acknowledgment?** It may have been saved, and
   the same shift twice is a fair request, so the program can't tell a retry from a new shift. A
   caller who retries has to say which revision the shift is meant for, with `--if-revision`.
+- **May a query show an unacknowledged change that's later taken back?** It can in two cases, and
+  all of the change is then gone, never a part. One is a reader who may not write the file, after a
+  commit's sync failed, and then a power cut. Refusing such a reader would close that, but would
+  lock them out after any kill between the header's two copies. The other is a commit that stopped
+  during its last sync, and then two power cuts, the second while the commit is being finished.
+  Closing that would have every query write to the file.
+- **Should a cue that lasts until `end` stay that way?** It doesn't: `end` is just the last time. So
+  any shift that would move such a cue later is refused whole. The alternatives are to keep its end
+  fixed, which changes its length, or not to accept `end` for a cue.
+- **Should `check` report a damaged copy of the header?** It passes in silence, since a power cut
+  can leave one. So nothing warns that the file hangs on one copy until its next change.
+- **Should a header that the disk can't read count as damaged?** It doesn't: every command exits
+  with 3, even if the other copy is whole. Going on would save a file with a bad sector, but after a
+  passing error it could build on the older copy.
+- **Does removing a cue have to erase its text?** It doesn't. The text may stay in a free page, where
+  anyone who's given the file can find it.
 
 ## Rules that must always hold
 1. A query lists exactly the cues that overlap its period, at their times after every shift so far.
@@ -28,14 +44,15 @@
   it is refused. A file has fewer than 2^32 pages, which is 16 TiB.
 - A comma may stand for a time's decimal point. An import skips empty lines, and accepts CR LF.
 - A command waits for as long as another has the file locked. Queries share the lock.
-- A query doesn't show a change that a power cut could still take back. If it finds a commit that
-  stopped between the header's two copies, it finishes that first, and so do `status` and `check`.
-  That's the only time that they write. A reader who may not write the file can only sync it, which
-  isn't enough if the disk had failed during that commit.
+- A query doesn't show a change that a power cut could still take back, but for the two cases above.
+  If it finds a commit that stopped between the header's two copies, it finishes that first, and so
+  do `status` and `check`. That's the only time that they write. A reader who may not write the file
+  only syncs it, and not even that on a disk that has no sync.
+- The revision that a refused change reports is as safe as one that was acknowledged.
 - A file that's shorter than its header says can't be changed, and fails `check`. A query still
-  answers if the pages that it needs are there.
-- Freed pages are reused, but the file doesn't shrink, and a removed cue's text may stay in it.
+  answers if the pages that it needs are there, and it has no commit to finish.
+- Freed pages are reused, but the file doesn't shrink.
 - If one copy of the header is damaged, the other is used without a message, and the next change
-  mends it.
+  that succeeds mends it.
 - `remove` finds a cue by the range of ids that each branch records. Where ids are far from the
   order of the times, it may read much of the file, though it still writes only a few pages.
