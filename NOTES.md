@@ -22,8 +22,8 @@
 - **Should a header that the disk can't read count as damaged?** It doesn't: every command exits
   with 3, even if the other copy is whole. Going on would save a file with a bad sector, but after a
   passing error it could build on the older copy.
-- **Does removing a cue have to erase its text?** It doesn't. The text may stay in a free page, where
-  anyone who's given the file can find it.
+- **Does removing a cue have to erase its text?** It doesn't. The text may stay in a free page,
+  where anyone who's given the file can find it.
 
 ## Rules that must always hold
 1. A query lists exactly the cues that overlap its period, at their times after every shift so far.

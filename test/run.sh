@@ -31,5 +31,7 @@ ln -s films/b link
 for name in link /proc/self/fd/7; do
   rm -f films/b
   expect_exit 0 films/b init
-  if [ "$name" = link ] || [ -d /proc/self/fd ]; then expect_exit 0 "$name" add 1 3 x 7<> films/b; fi
+  if [ "$name" = link ] || [ -d /proc/self/fd ]; then
+    expect_exit 0 "$name" add 1 3 x 7<> films/b
+  fi
 done
