@@ -135,6 +135,24 @@ test "the word end reaches the last time that there is" with scenarios {
   })
 }
 
+const no_end_time = `a cue needs an end time, and "end" isn't one`
+
+test "a cue can't last until the word end, and so block a shift" with scenarios {
+  with_empty_film(() => {
+    expect output_of("film add 0:10 0:12 One") == "revision 1: added cue 1, wrote 1 page\n"
+    expect run_command("film add 0:05 end Logo") == failure(2, no_end_time)
+
+    input = "0:20\t0:22\tTwo\n0:05\tend\tLogo\n0:30\t0:32\tThree\n"
+    expect run_command("film import", input: input) == failure(2, "line 2: {no_end_time}")
+    expect output_of("film check") == "revision 1: 1 cue in 1 page\n"
+
+    expect output_of("film add 0:05 1:30:00 end") == "revision 2: added cue 2, wrote 2 pages\n"
+    expect output_of("film shift 0 end 1") == "revision 3: moved 2 cues, wrote 2 pages\n"
+    expect output_of("film query 0 end")
+      == "2\t00:00:06.000\t01:30:01.000\tend\n1\t00:00:11.000\t00:00:13.000\tOne\n"
+  })
+}
+
 test "an import numbers its cues in the order of their lines" with scenarios {
   with_empty_film(() => {
     expect output_of("film import", "5\t6\ttwo\\nlines\r\n\n0:01,5\t2\t")
