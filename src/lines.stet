@@ -18,8 +18,19 @@ pub fn read_period(start: Str, end: Str) -> Period {
     else fail BadInput { problem: "{end} isn't after {start}" }
 }
 
+// Whether both of a period's times were spelled out, so that the program made up neither.
+pub spec fn is_written_as(period: Period, start: Str, end: Str) -> Bool {
+  times.parse_time(start) == period.start and times.parse_time(end) == period.end
+}
+
 // Reads START, END and TEXT, which is what `put_cue` writes after the id.
 pub fn read_cue(line: [u8]) -> NewCue {
+  claim if succeeds {
+    line.utf8() is some(text)
+      and text.split('\t').list() is [start, end, _]
+      and is_written_as(result.period, start, end)
+  }
+
   text = line.utf8() else fail BadInput { problem: "it isn't UTF-8" }
   [start, end, words] = text.split('\t').list()
     else fail BadInput { problem: "expected a start, an end and a text, with tabs between them" }

@@ -67,6 +67,16 @@ table Exit       | code: u8 {
 data LostAcknowledgment { revision: Size, cause: io.Error }
 
 fn run(path: Path, command: Command) {
+  // An added cue has the times that were typed.
+  claim before index.apply(_, request, _) {
+    if command is :add(start, end, _, _) {
+      request is :add([cue]) and lines.is_written_as(cue.period, start, end)
+    }
+  }
+
+  // Bad input never reaches the index, so it uses up no id and no revision.
+  claim if fails BadInput(_) { index.apply never called }
+
   match command {
     :init => index.create(path)
     :add(start, end, text, condition) => {
