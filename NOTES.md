@@ -14,9 +14,6 @@
   lock them out after any kill between the header's two copies. The other is a commit that stopped
   during its last sync, and then two power cuts, the second while the commit is being finished.
   Closing that would have every query write to the file.
-- **Should a cue that lasts until `end` stay that way?** It doesn't: `end` is just the last time. So
-  any shift that would move such a cue later is refused whole. The alternatives are to keep its end
-  fixed, which changes its length, or not to accept `end` for a cue.
 - **Should `check` report a damaged copy of the header?** It passes in silence, since a power cut
   can leave one. So nothing warns that the file hangs on one copy until its next change.
 - **Should a header that the disk can't read count as damaged?** It doesn't: every command exits
@@ -31,7 +28,7 @@
    loses or repeats a cue, or changes its length or its text.
 3. If a change is killed, or the power or the disk fails, I find all of it or none of it.
 4. A change that was acknowledged is never lost or applied twice, even if others edit at once.
-5. A change that's refused changes nothing.
+5. A change or an input that's refused changes no cue, and uses up no id and no revision.
 6. Moving a long stretch rewrites few pages: those at its edges, and those where moved cues land
    among unmoved ones.
 7. A damaged file gives me an error, and never a wrong answer.
@@ -42,6 +39,8 @@
 - Every change that succeeds makes a new revision, even a shift that selects no cues.
 - The last time is 10^15 seconds, so that sums can't overflow. A shift that would take a cue past
   it is refused. A file has fewer than 2^32 pages, which is 16 TiB.
+- A cue that an earlier version added with `end` as its END ends at the last time. So a shift that
+  would move it later is refused, until it's removed.
 - A comma may stand for a time's decimal point. An import skips empty lines, and accepts CR LF.
 - A command waits for as long as another has the file locked. Queries share the lock.
 - A query doesn't show a change that a power cut could still take back, but for the two cases above.

@@ -12,10 +12,19 @@ pub fn read_offset(text: Str) -> Offset {
   times.parse_offset(text) else fail BadInput { problem: "\"{text}\" isn't an offset like -2.5" }
 }
 
-// The word "end" stands for the last time that there is.
-pub fn read_period(start: Str, end: Str) -> Period {
-  times.period(read_time(start), if end == "end" { times.max_time } else { read_time(end) })
-    else fail BadInput { problem: "{end} isn't after {start}" }
+// Reads FROM and TO, where the word "end" stands for the last time that there is.
+pub fn read_range(from: Str, to: Str) -> Period {
+  times.period(read_time(from), if to == "end" { times.max_time } else { read_time(to) })
+    else fail BadInput { problem: "{to} isn't after {from}" }
+}
+
+// Reads START and END. A cue that lasted until "end" could never be moved later.
+pub fn read_cue_period(start: Str, end: Str) -> Period {
+  if end == "end" {
+    fail BadInput { problem: `a cue needs an end time, and "end" isn't one` }
+  }
+
+  read_range(start, end)
 }
 
 // Whether both of a period's times were spelled out, so that the program made up neither.
@@ -34,7 +43,7 @@ pub fn read_cue(line: [u8]) -> NewCue {
   text = line.utf8() else fail BadInput { problem: "it isn't UTF-8" }
   [start, end, words] = text.split('\t').list()
     else fail BadInput { problem: "expected a start, an end and a text, with tabs between them" }
-  NewCue { period: read_period(start, end), text: unescaped(words) }
+  NewCue { period: read_cue_period(start, end), text: unescaped(words) }
 }
 
 pub fn put_cue(edit out: Text, cue: FoundCue) {

@@ -35,7 +35,7 @@ claim never uses files except [
 ]
 
 // Keeps subtitle cues in a file. A time is [[HOURS:]MINUTES:]SECONDS[.FRACTION]. A period includes
-// its start but not its end, which may be the word "end".
+// its start but not its end. In shift and query, TO may be the word "end".
 data Options { file: cli.File, command: Command }
 
 type Command =
@@ -80,15 +80,15 @@ fn run(path: Path, command: Command) {
   match command {
     :init => index.create(path)
     :add(start, end, text, condition) => {
-      cue = NewCue { period: lines.read_period(start, end), text: as_typed(text) }
+      cue = NewCue { period: lines.read_cue_period(start, end), text: as_typed(text) }
       change(path, :add([cue]), condition)
     }
     :import(condition) => change(path, :add(read_cues()), condition)
     :remove(id, condition) => change(path, :remove(id), condition)
     :shift(from, to, offset, condition) => {
-      change(path, :shift(lines.read_period(from, to), lines.read_offset(offset)), condition)
+      change(path, :shift(lines.read_range(from, to), lines.read_offset(offset)), condition)
     }
-    :query(from, to) => query(path, lines.read_period(from, to))
+    :query(from, to) => query(path, lines.read_range(from, to))
     :status => print_status(index.status(path))
     :check => print_status(index.check(path))
   }

@@ -127,9 +127,13 @@ test "a check finds damage that a status doesn't read" with scenarios {
   })
 }
 
-test "the word end reaches the last time that there is" with scenarios {
+test "a cue may end at the last time that there is, and the word end reaches it" with scenarios {
   with_empty_film(() => {
-    _ = output_of("film add 999999999999999.999 end last")
+    _ = output_of("film add 999999999999999.999 277777777777:46:40 last")
+    expect output_of("film query 0 end")
+      == "1\t277777777777:46:39.999\t277777777777:46:40.000\tlast\n"
+    expect run_command("film shift 0 end 0.001")
+      == failure(1, "a cue would move before zero, or past the last time")
     expect output_of("film shift 0 end -999999999999999").contains("moved 1 cue")
     expect output_of("film query 0 end") == "1\t00:00:00.999\t00:00:01.000\tlast\n"
   })
