@@ -115,12 +115,18 @@ test "status and check show the revision and the size" with scenarios {
   })
 }
 
+fn film_bytes() -> List<u8> { read_file_bytes("film") else panic("it was just made") }
+
+fn flip_bit(at: Int) {
+  var contents = film_bytes()
+  contents[at] ^= 1
+  write_file("film", contents)
+}
+
 test "a check finds damage that a status doesn't read" with scenarios {
   with_empty_film(() => {
     _ = output_of("film add 1 2 a")
-    var contents = read_file_bytes("film") else panic("it was just made")
-    contents[8192] ^= 1
-    write_file("film", contents)
+    flip_bit(8192)
     expect output_of("film status") == "revision 1: 1 cue in 1 page\n"
     expect run_command("film {each("check", "query 0 end")}")
       == failure(3, "film is damaged: page 1 has a bad checksum")
@@ -236,7 +242,7 @@ test "whatever fails, an index is made whole or not at all" with scenarios {
 test "whatever fails, a retried shift is applied exactly once, and lasts" with scenarios {
   set_time_limit(120s)
   with_busy_film(() => {
-    write_file("control", read_file_bytes("film") else panic("it was just made"))
+    write_file("control", film_bytes())
     _ = output_of("control shift 150 280 -95")
 
     command = "film shift 150 280 -95 --if-revision 2"
@@ -262,11 +268,30 @@ test "two commands at once act as if one ran after the other" with scenarios {
 
 test "a change to a file whose end is missing exits with 3, and writes nothing" with scenarios {
   with_busy_film(() => {
-    whole = read_file_bytes("film") else panic("it was just made")
+    whole = film_bytes()
     cut = whole[..whole.size - 4096]
     write_file("film", cut)
     expect run_command(each(Action.shift, Action.add, Action.remove).arguments)
       == failure(3, "film is damaged: its end is missing")
     expect read_file_bytes("film") == copy cut
+  })
+}
+
+// ## A damaged copy of the header
+
+const header_warning =
+  "cuetree: film: one copy of the header is damaged, and the next change will mend it\n"
+
+test "a check warns of a damaged copy of the header, until any change mends it" with scenarios {
+  with_three_cues(() => {
+    flip_bit(each(20, 4116))
+    before = film_bytes()
+    usual = output_of("film status")
+    _ = output_of("film query 0 end")
+    expect run_command("film check") == CommandResult { stdout: usual, stderr: header_warning }
+    expect film_bytes() == before
+
+    _ = output_of("film {each("shift 0 end 1", "shift 0 1 0", "add 1 2 d", "remove 1", "import")}")
+    expect output_of("film check").starts_with("revision 4:")
   })
 }
