@@ -2,6 +2,7 @@
 import cli
 import io
 import system
+import unix { Stderr }
 import ./fields { Damaged }
 import ./index { Acknowledgment, NewCue, Request, WrongRevision }
 import ./lines { BadInput }
@@ -156,6 +157,11 @@ fn report(exit: Exit, message: Str) -> u8 {
 }
 
 fn main() -> u8 {
+  // A check never passes in silence while the file hangs on one copy of its header.
+  claim if result == 0 {
+    index.check never called or Stderr.write returned :done or pager.are_both_headers_whole()
+  }
+
   options = cli.read<Options>("cuetree") catch e { return cli.report(e) }
   run(options.file.path(), options.command) catch failure {
     return match failure {

@@ -295,3 +295,47 @@ test "a check warns of a damaged copy of the header, until any change mends it" 
     expect output_of("film check").starts_with("revision 4:")
   })
 }
+
+// What may have become of one copy of the header. A stale one is whole, but a revision behind.
+type Fate = current | stale | zeroed | flipped(at: HeaderByte)
+type HeaderByte = Int where 0 <= it < 512
+
+test "a check passes in silence just when both copies are whole" (fates: [Fate; 2]) with scenarios {
+  with_empty_film(() => {
+    stale = copy film_bytes()[..512]
+    _ = output_of("film add 1 2 a")
+    var contents = film_bytes()
+    for place, fate in fates {
+      edit header = contents[place * 4096..][..512]
+      match fate {
+        :current => {}
+        :stale => header.copy_from(stale)
+        :zeroed => header.fill(0)
+        :flipped(at) => header[at] ^= 1
+      }
+    }
+
+    write_file("film", contents)
+    result = run_command("film check")
+    match fates.count(fate => fate is :zeroed | :flipped(_)) {
+      0 => expect result == CommandResult { stdout: output_of("film status") }
+      1 => {
+        expect result == CommandResult { stdout: output_of("film status"), stderr: header_warning }
+        expect film_bytes() == contents
+      }
+      else => {
+        expect result
+          == failure(3, "film is damaged: it isn't a cue index, or both its headers are lost")
+      }
+    }
+  })
+}
+
+test "a check that finds other damage doesn't say that a change will mend it" with scenarios {
+  with_empty_film(() => {
+    _ = output_of("film add 1 2 a")
+    flip_bit(each(20, 4116))
+    flip_bit(8192)
+    expect run_command("film check") == failure(3, "film is damaged: page 1 has a bad checksum")
+  })
+}

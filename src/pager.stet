@@ -268,6 +268,13 @@ spec fn is_latest(revision: Header) -> Bool {
   last read_headers returned (primary, mirror) and newer(primary, mirror) == revision
 }
 
+// Whether each copy of the header was whole when it was last read, or has been written again.
+pub spec fn are_both_headers_whole() -> Bool {
+  last read_headers returned (primary, mirror)
+    and (primary is not none or write_header(_, :primary) returned _)
+    and (mirror is not none or write_header(_, :mirror) returned _)
+}
+
 fn page_offset(page_size: PageSize, number: Int) -> Int {
   first_page_offset + (number - 1) * page_size
 }
