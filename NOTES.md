@@ -14,8 +14,6 @@
   lock them out after any kill between the header's two copies. The other is a commit that stopped
   during its last sync, and then two power cuts, the second while the commit is being finished.
   Closing that would have every query write to the file.
-- **Should `check` report a damaged copy of the header?** It passes in silence, since a power cut
-  can leave one. So nothing warns that the file hangs on one copy until its next change.
 - **Should a header that the disk can't read count as damaged?** It doesn't: every command exits
   with 3, even if the other copy is whole. Going on would save a file with a bad sector, but after a
   passing error it could build on the older copy.
@@ -32,6 +30,7 @@
 6. Moving a long stretch rewrites few pages: those at its edges, and those where moved cues land
    among unmoved ones.
 7. A damaged file gives me an error, and never a wrong answer.
+8. If `check` exits with 0 and gives no warning, both copies of the header are whole.
 
 ## Other rules
 - Ids count up from 1. A cue keeps its id through shifts, and an id is never given out again.
@@ -51,7 +50,8 @@
 - A file that's shorter than its header says can't be changed, and fails `check`. A query still
   answers if the pages that it needs are there, and it has no commit to finish.
 - Freed pages are reused, but the file doesn't shrink.
-- If one copy of the header is damaged, the other is used without a message, and the next change
-  that succeeds mends it.
+- If one copy of the header is damaged, the other is used, and only `check` warns. Two whole copies
+  that differ give no warning, and nor does a check that finds other damage. The warning has FILE
+  byte for byte, where an error would escape its control characters.
 - `remove` finds a cue by the range of ids that each branch records. Where ids are far from the
   order of the times, it may read much of the file, though it still writes only a few pages.

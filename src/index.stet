@@ -99,17 +99,22 @@ fn with_texts(snapshot: Snapshot, take cues: List<Cue>) -> List<FoundCue> {
   found
 }
 
-pub data Status { revision: Size, cue_count: Size, page_count: Size }
+pub data Status { revision: Size, cue_count: Size, page_count: Size, has_damaged_header: Bool }
 
 fn status_of(snapshot: Snapshot) -> Status {
   cue_count = decode_contents(snapshot.header.root).tree.count()
-  Status { revision: snapshot.header.revision, cue_count, page_count: snapshot.header.page_count }
+  Status {
+    revision: snapshot.header.revision,
+    cue_count,
+    page_count: snapshot.header.page_count,
+    has_damaged_header: snapshot.has_damaged_header,
+  }
 }
 
 // Reads only the header.
 pub fn status(path: Path) -> Status { status_of(pager.open(path)) }
 
-// Reads every page that's in use, and fails if anything is amiss.
+// Reads every page that's in use, and fails if anything is amiss but one copy of the header.
 pub fn check(path: Path) -> Status {
   snapshot = pager.open(path)
   contents = decode_contents(snapshot.header.root)

@@ -78,6 +78,8 @@ fn run(path: Path, command: Command) {
   // Bad input never reaches the index, so it uses up no id and no revision.
   claim if fails BadInput(_) { index.apply never called }
 
+  claim if succeeds and command is :check { index.check(path) returned _ }
+
   match command {
     :init => index.create(path)
     :add(start, end, text, condition) => {
@@ -91,7 +93,22 @@ fn run(path: Path, command: Command) {
     }
     :query(from, to) => query(path, lines.read_range(from, to))
     :status => print_status(index.status(path))
-    :check => print_status(index.check(path))
+    :check => check(path)
+  }
+}
+
+fn check(path: Path) {
+  status = index.check(path)
+  print_status(status)
+  if status.has_damaged_header {
+    warn("{path}: one copy of the header is damaged, and the next change will mend it")
+  }
+}
+
+// This fails if the warning is lost, since silence would say that all is well.
+fn warn(message: Str) {
+  if Stderr.write(system.raw_name_bytes("cuetree: {message}\n")) is :failed(reason) {
+    fail io.Error { path: "standard error", reason }
   }
 }
 

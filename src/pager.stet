@@ -26,7 +26,11 @@ const first_page_offset = 8192
 pub data InDoubt { cause: io.Error }
 
 // One revision of the file, which stays as it is until this is dropped.
-pub type Snapshot { file: io.File, pub readonly header: Header }
+pub type Snapshot {
+  file: io.File,
+  pub readonly header: Header,
+  pub readonly has_damaged_header: Bool,  // only one of the two copies is whole
+}
 
 // A change in progress. Dropping it without a commit leaves the revision as it was.
 pub type Transaction {
@@ -123,7 +127,7 @@ pub fn open(path: Path) -> Snapshot {
     file.sync() catch io.Error { reason: :invalid, .. } {}
   }
 
-  Snapshot { file, header: current }
+  Snapshot { file, header: current, has_damaged_header: primary is none or mirror is none }
 }
 
 fn is_half_committed(primary: Header?, mirror: Header?) -> Bool {
@@ -225,7 +229,9 @@ fn recover(take file: io.File) -> Snapshot {
 
   if file.size() > size_needed(current) { file.resize(size_needed(current)) }
   file.sync()
-  Snapshot { file, header: current }
+
+  // If it was the mirror that was damaged, that has just been mended.
+  Snapshot { file, header: current, has_damaged_header: primary is none }
 }
 
 fn size_needed(revision: Header) -> Int { page_offset(revision.page_size, revision.page_count + 1) }

@@ -114,6 +114,7 @@ test "a free page's number reads back, unless it isn't in the file" {
   largest = Snapshot {
     file: io.open("file"),
     header: Header { ..change.base.header, page_count: 0xffff_ffff },
+    has_damaged_header: false,
   }
 
   expect largest.read_free_list(page) == FreeListPage { free: numbers, next: none }
@@ -425,6 +426,7 @@ fn Aftermath.expect_promise_kept(self) {
     snapshot = open("file")
     expect snapshot.header.revision >= @promised
     expect word_in(snapshot) == "{snapshot.header.revision}"
+    expect snapshot.has_damaged_header == @headers().contains("torn")
   }
 }
 

@@ -15,6 +15,7 @@ expect_exit() {
 }
 
 expect_out() { printf "$1" | diff - out; }
+expect_err() { printf 'cuetree: %s\n' "$1" | diff - err; }
 
 mkdir films
 expect_exit 0 films/a init
@@ -35,3 +36,18 @@ for name in link /proc/self/fd/7; do
     expect_exit 0 "$name" add 1 3 x 7<> films/b
   fi
 done
+
+# The warning about a damaged header gives FILE as it was typed.
+name=$(printf './films//caf\351 "2"')
+expect_exit 0 "$name" init
+printf x | dd of="$name" bs=1 seek=4116 conv=notrunc 2> err
+expect_exit 0 "$name" check
+expect_out 'revision 0: 0 cues in 0 pages\n'
+expect_err "$name: one copy of the header is damaged, and the next change will mend it"
+
+# A check whose warning is lost doesn't pass.
+if [ -c /dev/full ]; then
+  code=0
+  "$PROGRAM" "$name" check > out 2> /dev/full || code=$?
+  [ "$code" = 3 ] || { echo "a lost warning gave exit code $code"; exit 1; }
+fi
