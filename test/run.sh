@@ -45,8 +45,21 @@ expect_exit 0 "$name" check
 expect_out 'revision 0: 0 cues in 0 pages\n'
 expect_err "$name: one copy of the header is damaged, and the next change will mend it"
 
-# A check whose warning is lost doesn't pass.
+expect_lost_output() {
+  code=0
+  "$PROGRAM" "$@" > /dev/full 2> err || code=$?
+  [ "$code" = 3 ] || { echo "$*: lost output gave exit code $code"; exit 1; }
+  expect_err 'standard output: the disk is full'
+}
+
 if [ -c /dev/full ]; then
+  expect_lost_output films/a query 0 end
+  expect_lost_output films/a status
+  expect_lost_output films/a check
+  expect_lost_output --help
+  expect_lost_output films/a add -h
+
+  # A check whose warning is lost doesn't pass.
   code=0
   "$PROGRAM" "$name" check > out 2> /dev/full || code=$?
   [ "$code" = 3 ] || { echo "a lost warning gave exit code $code"; exit 1; }
