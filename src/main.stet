@@ -14,6 +14,9 @@ import ./tree { NoSuchCue, OutOfTime }
 // Nothing is acknowledged before it's committed.
 claim before acknowledge(_) { pager.Transaction.commit returned _ }
 
+// Output is only written by calls that fail if it's lost.
+claim never uses Stdout except [io.with_stdout, io.write_stdout]
+
 // The file is only used under its lock, and only changed by whoever has that to itself.
 claim before io.File.read_exact(_, _, _) { io.File.lock returned _ }
 claim before io.File.write_at(_, _, _) { io.File.lock(shared: false) returned _ }
