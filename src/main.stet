@@ -14,8 +14,8 @@ import ./tree { NoSuchCue, OutOfTime }
 // Nothing is acknowledged before it's committed.
 claim before acknowledge(_) { pager.Transaction.commit returned _ }
 
-// Output is only written by calls that fail if it's lost.
-claim never uses Stdout except [io.with_stdout, io.write_stdout]
+// Output is only written by calls that fail if it's lost. `cli.read` is told not to print.
+claim never uses Stdout except [io.with_stdout, io.write_stdout, report_usage, cli.read]
 
 // The file is only used under its lock, and only changed by whoever has that to itself.
 claim before io.File.read_exact(_, _, _) { io.File.lock returned _ }
@@ -118,7 +118,7 @@ fn warn(message: Str) {
 fn print_status(status: index.Status) {
   cues = counted(status.cue_count, "cue")
   pages = counted(status.page_count, "page")
-  Console.print("revision {status.revision}: {cues} in {pages}")
+  io.with_stdout(print => print("revision {status.revision}: {cues} in {pages}\n"))
 }
 
 fn as_typed(argument: cli.AnyText) -> Text {
@@ -176,13 +176,23 @@ fn report(exit: Exit, message: Str) -> u8 {
   io.report(exit.code, "cuetree: {system.unquoted_line(message)}")
 }
 
+// Shows the help, or what's wrong with the arguments.
+fn report_usage(stop: cli.Error) -> u8 {
+  var code: u8 = 0
+  io.with_stdout(_ => { code = cli.report(stop) }) catch e {
+    return report(:file_trouble, e.unquoted())
+  }
+
+  code
+}
+
 fn main() -> u8 {
   // A check never passes in silence while the file hangs on one copy of its header.
   claim if result == 0 {
     index.check never called or Stderr.write returned :done or pager.are_both_headers_whole()
   }
 
-  options = cli.read<Options>("cuetree") catch e { return cli.report(e) }
+  options = cli.read<Options>("cuetree", prints_help: false) catch e { return report_usage(e) }
   run(options.file.path(), options.command) catch failure {
     return match failure {
       WrongRevision(e) => report(:refused, "the index is at revision {e.actual}, not {e.expected}")
