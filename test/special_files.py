@@ -1,0 +1,30 @@
+#!/usr/bin/env python3
+"""Gives the built program a FILE that isn't a plain, writable file."""
+import os
+import subprocess
+
+READS = ["query 0 end", "status", "check"]
+
+
+def run(file, command):
+    arguments = [os.environ["PROGRAM"], file, *command.split()]
+    result = subprocess.run(arguments, input="", capture_output=True, text=True, timeout=30)
+    return result.returncode, result.stdout, result.stderr
+
+
+def expect_refused(file, command):
+    message = f"cuetree: {file}: it's a pipe, a socket or a device that can't be used here\n"
+    result = run(file, command)
+    assert result == (3, "", message), (command, result)
+
+
+os.mkfifo("pipe")
+for command in READS:
+    expect_refused("pipe", command)
+
+assert run("film", "init")[0] == 0 and run("film", "add 1 2 x")[0] == 0
+answers = [run("film", command)[1] for command in READS]
+os.symlink("film", "link")
+os.chmod("film", 0o444)
+for file in ["film", "link"]:
+    assert [run(file, command) for command in READS] == [(0, answer, "") for answer in answers]
