@@ -1,9 +1,12 @@
 #!/usr/bin/env python3
 """Gives the built program a FILE that isn't a plain, writable file."""
+import fcntl
 import os
+import socket
 import subprocess
 
 READS = ["query 0 end", "status", "check"]
+CHANGES = ["add 1 2 x", "import", "remove 1", "shift 0 end 1"]
 
 
 def run(file, command):
@@ -19,8 +22,18 @@ def expect_refused(file, command):
 
 
 os.mkfifo("pipe")
-for command in READS:
-    expect_refused("pipe", command)
+os.symlink("pipe", "link-to-pipe")
+
+# This one has a writer, who says nothing and holds its lock.
+os.mkfifo("held-pipe")
+fcntl.flock(os.open("held-pipe", os.O_RDWR), fcntl.LOCK_EX)
+
+socket.socket(socket.AF_UNIX).bind("socket")
+terminal = os.ttyname(os.openpty()[1])
+
+for file in [terminal, "pipe", "link-to-pipe", "held-pipe", "socket", os.devnull]:
+    for command in CHANGES + READS:
+        expect_refused(file, command)
 
 assert run("film", "init")[0] == 0 and run("film", "add 1 2 x")[0] == 0
 answers = [run("film", command)[1] for command in READS]
