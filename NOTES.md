@@ -41,6 +41,8 @@
 - A cue that an earlier version added with `end` as its END ends at the last time. So a shift that
   would move it later is refused, until it's removed.
 - A comma may stand for a time's decimal point. An import skips empty lines, and accepts CR LF.
+- FILE is a regular file, or a link to one. A pipe, a socket or a device is refused with 3, without
+  waiting for it.
 - A command waits for as long as another has the file locked. Queries share the lock.
 - A query doesn't show a change that a power cut could still take back, but for the two cases above.
   If it finds a commit that stopped between the header's two copies, it finishes that first, and so

@@ -110,7 +110,7 @@ pub fn open(path: Path) -> Snapshot {
     }
   }
 
-  file = io.open(path)
+  file = file_details.open_regular_file(path)
   file.lock(shared: true)
   (primary, mirror) = read_headers(file)
   current = newer(primary, mirror) else fail no_header()
@@ -134,8 +134,15 @@ fn is_half_committed(primary: Header?, mirror: Header?) -> Bool {
   primary is some(first) and mirror is some(second) and first.revision > second.revision
 }
 
+// Opens only a regular file, since reading a device such as a terminal could wait forever.
+fn open_to_change(path: Path) -> io.File {
+  file = io.open_to_write(path, create: false)
+  if file.stat().kind != :file { fail file.error(:not_file) }
+  file
+}
+
 fn open_if_writable(path: Path) -> io.File? {
-  io.open_to_write(path, create: false) catch io.Error { reason: :denied | :read_only, .. } { none }
+  open_to_change(path) catch io.Error { reason: :denied | :read_only, .. } { none }
 }
 
 // Waits for the file's other users, and keeps them out.
@@ -154,7 +161,7 @@ pub fn begin(path: Path) -> Transaction {
     }
   }
 
-  base = recover(io.open_to_write(path, create: false))
+  base = recover(open_to_change(path))
 
   // Whoever made the file may have been killed before its name was synced.
   if base.header.revision == 0 { io.sync_parent(through_links(path)) }
