@@ -1,24 +1,7 @@
 # Notes
 
 ## Open questions about the spec
-- **What if a shift would move a cue before time zero?** The whole shift is refused. Clamping
-  would change the gaps between cues, and no later shift could undo that.
-- **Do cues that only touch a period overlap it?** No. Cues, periods and a shift's range include
-  their start and not their end. So a cue must end after it starts.
-- **What about a shift that was killed before its acknowledgment?** It may have been saved, and
-  the same shift twice is a fair request, so the program can't tell a retry from a new shift. A
-  caller who retries has to say which revision the shift is meant for, with `--if-revision`.
-- **May a query show an unacknowledged change that's later taken back?** It can in two cases, and
-  all of the change is then gone, never a part. One is a reader who may not write the file, after a
-  commit's sync failed, and then a power cut. Refusing such a reader would close that, but would
-  lock them out after any kill between the header's two copies. The other is a commit that stopped
-  during its last sync, and then two power cuts, the second while the commit is being finished.
-  Closing that would have every query write to the file.
-- **Should a header that the disk can't read count as damaged?** It doesn't: every command exits
-  with 3, even if the other copy is whole. Going on would save a file with a bad sector, but after a
-  passing error it could build on the older copy.
-- **Does removing a cue have to erase its text?** It doesn't. The text may stay in a free page,
-  where anyone who's given the file can find it.
+None.
 
 ## Rules that must always hold
 1. A query lists exactly the cues that overlap its period, at their times after every shift so far.
@@ -33,6 +16,22 @@
 8. If `check` exits with 0 and gives no warning, both copies of the header are whole.
 
 ## Other rules
+### Settled by the owner
+- A shift that would take a cue before zero is refused whole.
+- Cues, periods and a shift's range include their start and not their end. So a cue must end after
+  it starts, and one that only touches a period doesn't overlap it.
+- A safe retry needs `--if-revision`, since the same shift twice is a fair request.
+- In just two cases, a query may show an unacknowledged change that's later taken back whole. One
+  is a reader who may not write the file, after a commit's sync failed, and then a power cut. The
+  other is a commit that stopped during its last sync, and then two power cuts, the second while the
+  commit is being finished.
+- A header that the disk can't read stops the command with 3, even if the other copy is whole.
+- A removed cue's text may stay in the file.
+- A query goes on where the disk has no sync.
+- If FILE is a link, it's resolved, so that the folder that's synced is the one that holds the file.
+- `-h` asks for help, even in the place of a cue's text, unless it comes after `--`.
+
+### The rest
 - Ids count up from 1. A cue keeps its id through shifts, and an id is never given out again.
 - Two cues may have the same times and text. A text is any UTF-8, of any length, and may be empty.
 - Every change that succeeds makes a new revision, even a shift that selects no cues.
