@@ -262,6 +262,7 @@ test "whatever fails, a retried shift is applied exactly once, and lasts" with s
 }
 
 test "two commands at once act as if one ran after the other" with scenarios {
+  set_time_limit(120s)
   (first, second) = (each(Action.all), each(Action.all))
   with_busy_film(() => check_concurrent(first.arguments, second.arguments, reads: reads))
 }
