@@ -59,6 +59,15 @@ test "trouble with the file exits with 3" with scenarios {
   })
 }
 
+test "a missing file or a folder is named as it was typed" with scenarios {
+  command = each("query 0 end", "status", "check", "add 1 2 x")
+  with_empty_film(() => {
+    write_file("folder/notes", "")
+    expect run_command("typo {command}") == failure(3, "typo: no such file or folder")
+    expect run_command("folder {command}") == failure(3, "folder: it's a folder")
+  })
+}
+
 test "a change that can't be acknowledged exits with 4" with scenarios {
   with_empty_film(() => {
     process = start_command("film add 1 2 x")

@@ -110,7 +110,7 @@ pub fn open(path: Path) -> Snapshot {
     }
   }
 
-  file = file_details.open_regular_file(path)
+  file = as_regular(io.open(path))
   file.lock(shared: true)
   (primary, mirror) = read_headers(file)
   current = newer(primary, mirror) else fail no_header()
@@ -134,12 +134,16 @@ fn is_half_committed(primary: Header?, mirror: Header?) -> Bool {
   primary is some(first) and mirror is some(second) and first.revision > second.revision
 }
 
-// Opens only a regular file, since reading a device such as a terminal could wait forever.
-fn open_to_change(path: Path) -> io.File {
-  file = io.open_to_write(path, create: false)
-  if file.stat().kind != :file { fail file.error(:not_file) }
-  file
+// Reading a pipe, or a device such as a terminal, could wait forever.
+fn as_regular(take file: io.File) -> io.File {
+  match file.stat().kind {
+    :file => file
+    :folder => fail file.error(:is_folder)
+    else => fail file.error(:not_file)
+  }
 }
+
+fn open_to_change(path: Path) -> io.File { as_regular(io.open_to_write(path, create: false)) }
 
 fn open_if_writable(path: Path) -> io.File? {
   open_to_change(path) catch io.Error { reason: :denied | :read_only, .. } { none }
