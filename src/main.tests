@@ -311,6 +311,7 @@ type Fate = current | stale | zeroed | flipped(at: HeaderByte)
 type HeaderByte = Int where 0 <= it < 512
 
 test "a check passes in silence just when both copies are whole" (fates: [Fate; 2]) with scenarios {
+  set_time_limit(120s)
   with_empty_film(() => {
     stale = copy film_bytes()[..512]
     _ = output_of("film add 1 2 a")
