@@ -1,10 +1,13 @@
 # Notes
 
 ## Open questions about the spec
-None.
+- Must dropping half of a million cues write fewer than 100 pages even if their texts are very long?
+  Every freed page is put in the free list, which takes a page for each 1,020. So the bound holds
+  for texts of up to 655 bytes, which are kept in the leaves, but not if most are longer and have
+  pages of their own. Doing better would take a new layout for the file, so I left it.
 
 ## Rules that must always hold
-1. A query lists exactly the cues that overlap its period, at their times after every shift so far.
+1. A query lists exactly the cues that overlap its period, at their times after every change so far.
 2. A shift moves every cue that starts in its range by the same amount, and no other cue. It never
    loses or repeats a cue, or changes its length or its text.
 3. If a change is killed, or the power or the disk fails, I find all of it or none of it.
@@ -14,6 +17,11 @@ None.
    among unmoved ones.
 7. A damaged file gives me an error, and never a wrong answer.
 8. If `check` exits with 0 and gives no warning, both copies of the header are whole.
+9. Each cue that overlaps a kept stretch is there exactly once after a recut, with its id and text,
+   wholly inside its stretch's new place. So cues that didn't overlap before never overlap after.
+10. A dry run tells me exactly what the recut of that revision does.
+11. The pages that a recut writes grow with its stretches and trimmed cues, and hardly with the cues
+    that it moves or removes.
 
 ## Other rules
 ### Settled by the owner
@@ -39,14 +47,19 @@ None.
   it is refused. A file has fewer than 2^32 pages, which is 16 TiB.
 - A cue that an earlier version added with `end` as its END ends at the last time. So a shift that
   would move it later is refused, until it's removed.
+- A stretch's new place may reach past the last time, so long as no kept cue does. Only the word
+  `end` makes a stretch endless, and the last time written out doesn't. As in `shift`, `end` isn't
+  after a FROM that's the last time.
+- An edit list is judged before the file is opened. Its first malformed line is reported ahead of
+  any overlap, and an overlap in the old film ahead of one in the new. Empty lines are counted.
 - A comma may stand for a time's decimal point. An import skips empty lines, and accepts CR LF.
 - FILE is a regular file, or a link to one. A pipe, a socket or a device is refused with 3, without
   waiting for it.
 - A command waits for as long as another has the file locked. Queries share the lock.
 - A query doesn't show a change that a power cut could still take back, but for the two cases above.
   If it finds a commit that stopped between the header's two copies, it finishes that first, and so
-  do `status` and `check`. That's the only time that they write. A reader who may not write the file
-  only syncs it, and not even that on a disk that has no sync.
+  do `status`, `check` and a dry run. That's the only time that they write. A reader who may not
+  write the file only syncs it, and not even that on a disk that has no sync.
 - The revision that a refused change reports is as safe as one that was acknowledged.
 - A file that's shorter than its header says can't be changed, and fails `check`. A query still
   answers if the pages that it needs are there, and it has no commit to finish.
@@ -56,3 +69,6 @@ None.
   byte for byte, where an error would escape its control characters.
 - `remove` finds a cue by the range of ids that each branch records. Where ids are far from the
   order of the times, it may read much of the file, though it still writes only a few pages.
+- A recut reads every page of what it removes, in order to free the pages of long texts. So damage
+  there stops it with 3. A dry run doesn't read the free list, or the neighboring pages that a recut
+  rebalances, so it may miss damage that the recut then meets.
