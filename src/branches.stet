@@ -73,6 +73,17 @@ pub fn take_apart(edit change: Transaction, branch: Branch) -> List<Piece> {
   contents
 }
 
+// Gives up every page beneath a piece. Leaves are read too, since only they know of long texts.
+pub fn discard(edit change: Transaction, piece: Piece) {
+  match piece {
+    :cue(cue) => cue.text.release(edit change)
+    :branch(branch) => {
+      contents = take_apart(edit change, branch)
+      for child in contents { discard(edit change, child) }
+    }
+  }
+}
+
 // Writes one or more pieces of the same height to a new page.
 pub fn put_together(edit change: Transaction, contents: [Piece]) -> Branch {
   proved require contents.is_empty() or have_height(contents, Int(contents[0].height()))

@@ -72,6 +72,11 @@ pub fn Stretch.overlap(self, period: Period) -> Int {
   min(@source.end, period.end) - max(@source.start, period.start)
 }
 
+// The part of a period that's inside the stretch, which it has to overlap.
+pub fn Stretch.trim(self, period: Period) -> Period {
+  Period { start: max(@source.start, period.start), end: min(@source.end, period.end) }
+}
+
 // The stretch that a period overlaps for longest, or the earliest of those that tie.
 pub fn EditList.home_of(self, period: Period) -> Stretch? {
   first = @stretches.partition_point(stretch => stretch.source.end <= period.start)

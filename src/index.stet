@@ -2,11 +2,13 @@
 part rules
 
 import ./audit
+import ./edits { EditList }
 import ./fields { PageNumber, damaged, int_size }
 import ./header { Header, PageSize, Root }
 import ./model { Entry, Pages, same_pages }
 import ./pager { Receipt, Snapshot, Transaction }
 import ./pieces { Cue }
+import ./plans { Counts }
 import ./spans { CueId }
 import ./texts
 import ./times { Offset, Period }
@@ -122,10 +124,18 @@ pub fn check(path: Path) -> Status {
   status_of(snapshot)
 }
 
-pub type Request = add(List<NewCue>) | remove(CueId) | shift(starts: Period, offset: Offset)
+pub type Request =
+  | add(List<NewCue>)
+  | remove(CueId)
+  | shift(starts: Period, offset: Offset)
+  | recut(EditList)
 
 // Added cues get consecutive ids, in the order that they were given.
-pub type Effect = added(first_id: CueId, count: Size) | removed(CueId) | moved(count: Int)
+pub type Effect =
+  | added(first_id: CueId, count: Size)
+  | removed(CueId)
+  | moved(count: Int)
+  | recut(Counts)
 
 pub data Acknowledgment { effect: Effect, receipt: Receipt }
 
@@ -195,6 +205,7 @@ fn Contents.carry_out(edit self, edit change: Transaction, take request: Request
       :removed(id)
     }
     :shift(starts, offset) => :moved(@tree.shift(edit change, starts, offset))
+    :recut(list) => :recut(@tree.recut(edit change, list))
   }
 }
 

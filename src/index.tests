@@ -1,5 +1,6 @@
 import random
 import system { FakeDisk }
+import ./edits { Stretch }
 import ./fields { Damaged }
 import ./tree { NoSuchCue, OutOfTime }
 
@@ -46,6 +47,47 @@ fn Model.shift(edit self, start: Int, end: Int, offset: Int) {
   }
 }
 
+fn stretch(from: Int, to: Int, at: Int) -> Stretch {
+  Stretch { source: Period { start: from, end: to }, at }
+}
+
+// Where a stretch ends, along with those that carry on from it.
+fn joined_end(first: Stretch, stretches: [Stretch]) -> Int {
+  next = stretches.first_where(other => {
+    other.source.start == first.source.end
+      and other.at - other.source.start == first.at - first.source.start
+  })
+
+  if next is some(found) { joined_end(found, stretches) } else { first.source.end }
+}
+
+// The part of a cue that's kept, at its new times.
+fn recut_period(cue: Period, stretches: [Stretch]) -> Period? {
+  var kept: Period? = none, longest = 0
+  for first in stretches.sorted_by(other => other.source.start) {
+    (start, end) = (max(cue.start, first.source.start), min(cue.end, joined_end(first, stretches)))
+    if end - start > longest {
+      offset = first.at - first.source.start
+      (kept, longest) = (Period { start: start + offset, end: end + offset }, end - start)
+    }
+  }
+
+  kept
+}
+
+fn Model.recut(edit self, stretches: List<Stretch>) {
+  var kept = List<FoundCue>(), trimmed = 0
+  for cue in @cues {
+    period = recut_period(cue.period, stretches) else continue
+    kept.push(FoundCue { ..cue, period })
+    if period.end - period.start < cue.period.end - cue.period.start { trimmed += 1 }
+  }
+
+  counts = Counts { kept: kept.size, trimmed, removed: @cues.size - kept.size }
+  expect apply("film", :recut(EditList.of(stretches))).effect == :recut(counts)
+  @cues = kept
+}
+
 fn Model.query(self, start: Int, end: Int) {
   expected = @cues.filter(cue => max(cue.period.start, start) < min(cue.period.end, end))
   expect query("film", Period { start, end })
@@ -67,11 +109,32 @@ fn random_cues(edit rng: random.Rng, count: Size, film_length: Int) -> List<NewC
   cues
 }
 
+// Divides the film into shots, drops a few, and swaps a few. Some are given a gap before them.
+fn random_stretches(edit rng: random.Rng, count: Size, film_length: Int) -> List<Stretch> {
+  var shots = List<Stretch>(), from = 0, at = 0
+  while shots.size < count {
+    to = from + 1 + rng.below(1 + 2 * film_length / count)
+    if rng.below(6) != 0 { shots.push(stretch(from, to, 0)) }
+    from = to
+  }
+
+  for _ in 0..rng.below(count) { shots.swap(rng.below(count), rng.below(count)) }
+  for edit shot in shots {
+    if rng.below(4) == 0 { at += rng.below(3) }
+    shot.at = at
+    at += shot.source.end - shot.source.start
+  }
+
+  rng.shuffle(edit shots)
+  shots
+}
+
 type Step =
   | add(start: u8, length: u8)
   | add_many(count: u8, seed: u8)
   | remove(id: u8)
   | shift(start: u8, length: u8, offset: i8)
+  | recut(count: u8, seed: u8)
   | query(start: u8, length: u8)
 
 fn Model.take_step(edit self, step: Step) {
@@ -85,6 +148,10 @@ fn Model.take_step(edit self, step: Step) {
     }
     :remove(id) => @remove(Int(id) + 1)
     :shift(start, length, offset) => @shift(start, Int(start) + length + 1, offset)
+    :recut(count, seed) => {
+      var rng = random.new(seed)
+      @recut(random_stretches(edit rng, 1 + count % 16, 256))
+    }
     :query(start, length) => @query(start, Int(start) + length + 1)
   }
 }
@@ -121,6 +188,35 @@ test "a tall tree agrees with a plain list through a long run of changes" {
   }
 
   model.query(0, times.max_time)
+}
+
+test "a tall tree agrees with a plain list through a run of recuts" {
+  set_time_limit(120s)
+  film_length = each(8, 300, 100_000)
+  var model = new_model(), rng = random.new(7)
+  for round in 0..40 {
+    model.add(random_cues(edit rng, 600 - model.cues.size, film_length))
+    model.shift(rng.below(film_length), film_length, rng.below(5))
+    for _ in 0..2 {
+      model.recut(random_stretches(edit rng, 1 + rng.below(1 + round), film_length))
+      model.check()
+      model.query(0, times.max_time)
+    }
+  }
+}
+
+test "the pages of the cues that a recut removes are used again" {
+  var model = new_model(), rng = random.new(8)
+  cues = random_cues(edit rng, 600, 1000)
+  model.add(cues)
+  needed = status("film").page_count
+  for _ in 0..3 {
+    model.recut([stretch(5000, 6000, 0)])
+    model.check()
+    model.add(cues)
+  }
+
+  expect check("film").page_count <= needed + 4  // The free list takes a few.
 }
 
 test "a tall tree can be emptied in any order, and filled again" {
@@ -176,6 +272,7 @@ test "a change to a damaged file gives an error or the right result" {
   request = each(
     Request.shift(Period { start: 200, end: 600 }, 75),
     Request.remove(long_text.id),
+    Request.recut(EditList.of([stretch(0, 300, 400), stretch(600, 1000, 0)])),
     Request.add(random_cues(edit rng, 10, 1000)),
   )
   sound = Fs.files["film"]
@@ -255,6 +352,19 @@ test "where a stretch lands among other cues, only that part is rewritten" {
 
   // The first 100 of these 2,500 land between unmoved ones, which makes 20 leaves.
   expect pages_to_shift(125_000, 150_000, -1005) <= 45
+}
+
+fn pages_to_recut(stretches: List<Stretch>) -> Int {
+  apply("film", :recut(EditList.of(stretches))).receipt.pages_written
+}
+
+test "a recut of thousands of cues writes only the pages at its cuts" {
+  create_long_film()
+  shot_by_shot = List.filled_by(1000, n => stretch(n * 201, (n + 1) * 201, n * 201))
+  expect pages_to_recut(shot_by_shot) == 2
+
+  (first, second) = (stretch(100_000, 125_005, 50_000), stretch(125_005, 150_000, 0))
+  expect pages_to_recut(each([first, second], [first], [second])) <= 25
 }
 
 test "adding or removing a cue writes only the pages on its way" {

@@ -165,6 +165,9 @@ fn describe(effect: index.Effect) -> Text {
     :added(id, count) => "added cues {id} to {id + count - 1}"
     :removed(id) => "removed cue {id}"
     :moved(count) => "moved {counted(count, "cue")}"
+    :recut(counts) => {
+      "kept {counted(counts.kept, "cue")}, trimmed {counts.trimmed}, removed {counts.removed}"
+    }
   }
 }
 

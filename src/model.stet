@@ -4,13 +4,14 @@
 // read and written. The real file's pages do, as they are once the call ends, since the file is
 // locked and a change writes a page only once, and only if it was free.
 import ./branches
+import ./edits { EditList }
 import ./fields { PageNumber, PageRef }
 import ./header { Header }
 import ./pager { Transaction }
 import ./pieces { Cue, Piece }
 import ./spans
 import ./texts { StoredText }
-import ./times { Period }
+import ./times { Period, Time }
 
 // What's in a file's pages, once they're decoded.
 pub spec data Pages {
@@ -246,4 +247,44 @@ pub proof fn branch_uses_its_page(
 
   stored = pages.pieces(branch.page)
   moving_keeps_pages(pages, stored, children, branch.pending_shift, number)
+}
+
+// ## Recuts
+
+// The cues that a piece holds, as a list. Trimming can't be undone, so the cues that a recut makes
+// have to be counted by going through the old ones.
+pub spec fn Pages.entries(self, piece: Piece) -> List<Entry> {
+  opaque
+  @entries_within(Int(piece.height()), piece)
+}
+
+spec fn Pages.entries_within(self, levels: Int, piece: Piece) -> List<Entry> {
+  decreases max(levels, 0)
+
+  match piece {
+    :cue(stored) => [@entry_of(stored)]
+    :branch(branch) if levels > 0 => {
+      @pieces(branch.page)
+        .flat_map(child => @entries_within(levels - 1, child))
+        .map(cue => cue.moved(branch.pending_shift))
+        .filter(cue => spans.covers(branch.span, cue.id, cue.start, cue.end))
+    }
+    :branch(_) => []
+  }
+}
+
+pub spec fn Pages.entries_in(self, run: [Piece]) -> List<Entry> {
+  run.flat_map(piece => @entries(piece))
+}
+
+// What a recut makes of a cue. It's none if the cue is removed.
+pub spec fn Entry.recut(self, list: EditList) -> Entry? {
+  home = try list.home_of(try times.period(try Time.of(@start), try Time.of(@end)))
+  inside = Entry { ..self, start: max(@start, home.source.start), end: min(@end, home.source.end) }
+  inside.moved(home.at - home.source.start)
+}
+
+// How many of a run's cues a recut turns into this one.
+pub spec fn Pages.copies_recut(self, run: [Piece], list: EditList, cue: Entry) -> Int {
+  @entries_in(run).count(origin => origin.recut(list) == cue)
 }

@@ -41,6 +41,7 @@ spec fn copies_after(request: Request, pages: Pages, before: Contents, cue: Entr
 
       stayed + arrived
     }
+    :recut(list) => pages.copies_recut(before.tree.as_run(), list, cue)
   }
 }
 

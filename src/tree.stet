@@ -4,10 +4,12 @@
 // it to the builder.
 import ./branches
 import ./builder
+import ./edits { EditList }
 import ./fields { PageNumber }
 import ./model { Entry, Pages, same_cues, same_pages }
 import ./pager { Snapshot, Transaction }
 import ./pieces { Branch, Cue, Piece }
+import ./plans { Counts, Plan }
 import ./runs { Cut }
 import ./spans { CueId, Filter, Selection }
 import ./times { Offset, Period }
@@ -173,6 +175,23 @@ pub fn Tree.shift(edit self, edit change: Transaction, starts: Period, offset: O
   merged = runs.merge(edit change, rest, moved)
   @root = builder.build(edit change, merged)
   count
+}
+
+// Keeps the cues that overlap the list's stretches, each trimmed to its stretch and moved with it.
+pub fn Tree.recut(edit self, edit change: Transaction, list: EditList) -> Counts {
+  plan = Plan.of(change.base, @root, list)
+  counts = plan.counts()
+  for page in plan.opened { change.release(page) }
+  for piece in plan.removed { branches.discard(edit change, piece) }
+  @root = builder.build(edit change, in_new_order(take plan.kept))
+  counts
+}
+
+// Nothing has to be merged. Stretches don't overlap, and the sort keeps each one's pieces in order.
+fn in_new_order(take kept: List<Piece>) -> List<Piece> {
+  kept.sort_by_int(piece => piece.span().first_start)
+  if not kept.is_empty() and pieces.span_of(kept) is none { panic("stretches must not interleave") }
+  kept
 }
 
 fn Tree.take_apart(self, edit change: Transaction) -> List<Piece> {
