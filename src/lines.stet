@@ -1,4 +1,5 @@
-// Cues as people type and read them: one to a line, with tabs between the fields.
+// Cues and stretches as people type and read them: one to a line, with tabs between the fields.
+import ./edits { BadList, EditList, Stretch }
 import ./index { FoundCue, NewCue }
 import ./times { Offset, Period, Time }
 
@@ -44,6 +45,27 @@ pub fn read_cue(line: [u8]) -> NewCue {
   [start, end, words] = text.split('\t').list()
     else fail BadInput { problem: "expected a start, an end and a text, with tabs between them" }
   NewCue { period: read_cue_period(start, end), text: unescaped(words) }
+}
+
+// Reads FROM, TO and AT.
+pub fn read_stretch(line: [u8], line_number: Int) -> Stretch {
+  text = line.utf8() else fail BadInput { problem: "it isn't UTF-8" }
+  [from, to, at] = text.split('\t').list()
+    else fail BadInput { problem: "expected FROM, TO and AT, with tabs between them" }
+  source = read_range(from, to)
+  Stretch { source, at: read_time(at), is_endless: to == "end", line: line_number }
+}
+
+pub fn as_edit_list(take stretches: List<Stretch>) -> EditList {
+  EditList.of(stretches) catch e { fail BadInput { problem: explain(e) } }
+}
+
+fn explain(problem: BadList) -> Text {
+  match problem {
+    :empty => "the edit list is empty"
+    :overlap(:old_film, first, second) => "line {first} and line {second} overlap in the old film"
+    :overlap(:new_film, first, second) => "line {first} and line {second} overlap in the new film"
+  }
 }
 
 pub fn put_cue(edit out: Text, cue: FoundCue) {

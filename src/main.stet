@@ -3,6 +3,7 @@ import cli
 import io
 import system
 import unix { Stderr }
+import ./edits { EditList, Stretch }
 import ./fields { Damaged }
 import ./index { Acknowledgment, NewCue, Request, WrongRevision }
 import ./lines { BadInput }
@@ -39,7 +40,7 @@ claim never uses files except [
 ]
 
 // Keeps subtitle cues in a file. A time is [[HOURS:]MINUTES:]SECONDS[.FRACTION]. A period includes
-// its start but not its end. In shift and query, TO may be the word "end".
+// its start but not its end. In shift, recut and query, TO may be the word "end".
 data Options { file: cli.File, command: Command }
 
 type Command =
@@ -48,6 +49,7 @@ type Command =
   | import(Condition)  // add the cues on standard input
   | remove(id: CueId, Condition)  // remove a cue
   | shift(from: Text, to: Text, offset: Text, Condition)  // move the cues that start in a period
+  | recut(Condition)  // keep and move the stretches on standard input: FROM, TO and AT
   | query(from: Text, to: Text)  // list the cues that overlap a period
   | status  // show the revision and the size
   | check  // show them after checking every page
@@ -95,6 +97,7 @@ fn run(path: Path, command: Command) {
     :shift(from, to, offset, condition) => {
       change(path, :shift(lines.read_range(from, to), lines.read_offset(offset)), condition)
     }
+    :recut(condition) => change(path, :recut(read_edit_list()), condition)
     :query(from, to) => query(path, lines.read_range(from, to))
     :status => print_status(index.status(path))
     :check => check(path)
@@ -127,16 +130,27 @@ fn as_typed(argument: cli.AnyText) -> Text {
     else fail BadInput { problem: "the text isn't UTF-8" }
 }
 
-fn read_cues() -> List<NewCue> {
-  var cues = List<NewCue>(), line_number = 0
+// Passes on each line that isn't empty, with its number.
+fn each_input_line(handle: fn([u8], Int) fails BadInput) {
+  var line_number = 0
   io.each_stdin_line(line => {
     line_number += 1
-    if not line.is_empty() { cues.push(lines.read_cue(line)) }
+    if not line.is_empty() { handle(line, line_number) }
   }) catch BadInput(e) {
     fail BadInput { problem: "line {line_number}: {e.problem}" }
   }
+}
 
+fn read_cues() -> List<NewCue> {
+  var cues = List<NewCue>()
+  each_input_line((line, _) => cues.push(lines.read_cue(line)))
   cues
+}
+
+fn read_edit_list() -> EditList {
+  var stretches = List<Stretch>()
+  each_input_line((line, number) => stretches.push(lines.read_stretch(line, number)))
+  lines.as_edit_list(stretches)
 }
 
 // The file is unlocked before anything is printed, so a slow reader holds nobody up.

@@ -287,6 +287,115 @@ test "a change to a file whose end is missing exits with 3, and writes nothing" 
   })
 }
 
+// ## Recuts
+
+const reel_cues = "0:01\t0:03\tTitle\n"
+  + "0:09\t0:11\tAcross two shots\n"
+  + "0:18\t0:23\tRuns into the cut\n"
+  + "0:20\t0:30\tOnly\\ntouches\n"
+  + "0:29\t0:32\tRuns out of the cut\n"
+  + "0:39\t0:43\tMostly in the later\n"
+  + "0:38\t0:42\tA tie\n"
+  + "1:00\t1:02\tCredits\n"
+
+const reel_edits =
+  "0:40\t0:50\t0:20\n0:10\t0:20\t0:10\r\n\n0:50\tend\t0:45,5\n0:30\t0:40\t0:32\n0\t0:10\t0\n"
+
+fn with_reel(scene: fn()) {
+  with_empty_film(() => {
+    expect output_of("film import", reel_cues) == "revision 1: added cues 1 to 8, wrote 1 page\n"
+    scene()
+  })
+}
+
+test "a recut moves, trims and removes cues as one change" with scenarios {
+  with_reel(() => {
+    expect output_of("film recut --if-revision 1", reel_edits)
+      == "revision 2: kept 7 cues, trimmed 4, removed 1, wrote 2 pages\n"
+    expect run_command("film recut --if-revision 1", input: reel_edits)
+      == failure(1, "the index is at revision 2, not 1")
+    expect output_of("film query 0 end").lines() == [
+      "1\t00:00:01.000\t00:00:03.000\tTitle",
+      "2\t00:00:09.000\t00:00:11.000\tAcross two shots",
+      "3\t00:00:18.000\t00:00:20.000\tRuns into the cut",
+      "6\t00:00:20.000\t00:00:23.000\tMostly in the later",
+      "5\t00:00:32.000\t00:00:34.000\tRuns out of the cut",
+      "7\t00:00:40.000\t00:00:42.000\tA tie",
+      "8\t00:00:55.500\t00:00:57.500\tCredits",
+    ]
+  })
+}
+
+test "a recut makes a revision and gives all three counts, whatever it changes" with scenarios {
+  with_three_cues(() => {
+    expect output_of("film recut", "0\tend\t0")
+      == "revision 4: kept 3 cues, trimmed 0, removed 0, wrote 2 pages\n"
+    expect output_of("film recut", "20.5\t21\t0")
+      == "revision 5: kept 1 cue, trimmed 1, removed 2, wrote 2 pages\n"
+    expect output_of("film query 0 end") == "2\t00:00:00.000\t00:00:00.500\tb\n"
+    expect output_of("film recut", "1\tend\t0")
+      == "revision 6: kept 0 cues, trimmed 0, removed 1, wrote 1 page\n"
+    expect output_of("film recut", "1\tend\t0")
+      == "revision 7: kept 0 cues, trimmed 0, removed 0, wrote 0 pages\n"
+    expect output_of("film add 1 2 d").contains("added cue 4")
+  })
+}
+
+test "a bad edit list exits with 2, and names its lines" with scenarios {
+  with_reel(() => {
+    before = film_bytes()
+    for (list, problem) in [
+      ("", "the edit list is empty"),
+      ("\n", "the edit list is empty"),
+      ("0\t1\t0\n\n2\t3", "line 3: expected FROM, TO and AT, with tabs between them"),
+      ("0\t1\t0\t", "line 1: expected FROM, TO and AT, with tabs between them"),
+      ("2\t2\t0", "line 1: 2 isn't after 2"),
+      ("end\tend\t0", `line 1: "end" isn't a time like 1:02:03.456`),
+      ("0\t1\tend", `line 1: "end" isn't a time like 1:02:03.456`),
+      ("0\t1\t-1", `line 1: "-1" isn't a time like 1:02:03.456`),
+      ("5\t9\t5\n0\t6\t0", "line 1 and line 2 overlap in the old film"),
+      ("0\t0:20\t0\n\n0:30\tend\t0:19.999\n", "line 1 and line 3 overlap in the new film"),
+      ("0\t5\t0\n5\t9\t5\n20\t21\t7", "line 2 and line 3 overlap in the new film"),
+      ("9\tend\t0\n0\t1\t999999999999999", "line 1 and line 2 overlap in the new film"),
+    ] {
+      expect run_command("film recut", input: list) == failure(2, problem)
+    }
+
+    expect film_bytes() == before
+  })
+}
+
+test "a recut is refused just if a kept cue would end past the last time" with scenarios {
+  with_three_cues(() => {
+    before = film_bytes()
+    expect run_command("film recut", input: "0\t15\t0\n30\t31\t999999999999999.001")
+      == failure(1, "a cue would move before zero, or past the last time")
+    expect film_bytes() == before
+
+    // A cue fits once it's trimmed, and a stretch needn't fit if its cues do.
+    list = each("30\t31\t999999999999999", "31\tend\t999999999999999")
+    expect output_of("film recut", list).contains("kept 1 cue, trimmed 1, removed 2")
+    expect output_of("film query 0 end") == "3\t277777777777:46:39.000\t277777777777:46:40.000\tc\n"
+  })
+}
+
+// This swaps two parts of the busy film, trims cues, and removes the one with the long text.
+const busy_edits = "0\t125\t200\n125\t215\t0\n"
+
+test "whatever fails, a recut is made whole or not at all" with scenarios {
+  set_time_limit(120s)
+  with_busy_film(() => check_all_or_nothing("film recut", input: busy_edits, reads: reads))
+}
+
+test "a recut and another command at once act as if one ran after the other" with scenarios {
+  set_time_limit(120s)
+  other = each(Action.shift.arguments, Action.query.arguments, "film recut --if-revision 2")
+  (first, second) = each(("film recut", other), (other, "film recut"))
+  with_busy_film(() => {
+    check_concurrent(first, second, reads: reads, first_input: busy_edits, second_input: busy_edits)
+  })
+}
+
 // ## A damaged copy of the header
 
 const header_warning =
