@@ -8,7 +8,7 @@ import ./header { Header, PageSize, Root }
 import ./model { Entry, Pages, same_pages }
 import ./pager { Receipt, Snapshot, Transaction }
 import ./pieces { Cue }
-import ./plans { Counts }
+import ./plans { Counts, Plan }
 import ./spans { CueId }
 import ./texts
 import ./times { Offset, Period }
@@ -141,6 +141,39 @@ pub data Acknowledgment { effect: Effect, receipt: Receipt }
 
 pub data WrongRevision { expected: Size, actual: Size }
 
+fn check_revision(actual: Size, if_revision: Size?) {
+  if if_revision is some(expected) and expected != actual {
+    fail WrongRevision { expected, actual }
+  }
+}
+
+pub type Loss = trimmed | removed
+
+// The losses are in a query's order, with the times that the cues have now.
+pub data Preview { revision: Size, counts: Counts, losses: List<(Loss, FoundCue)> }
+
+// Says what a recut would do, or fails as it would. It uses the file as a query does.
+pub fn preview(path: Path, list: EditList, if_revision: Size? = none) -> Preview {
+  snapshot = pager.open(path)
+  check_revision(snapshot.header.revision, if_revision)
+  plan = Plan.of(snapshot, decode_contents(snapshot.header.root).tree.root, list)
+  counts = plan.counts()
+  var cues = tree.losses(snapshot, plan)
+  cues.sort_by(cue => (cue.period.start, cue.id))
+  losses = labeled(with_texts(snapshot, cues), list)
+  Preview { revision: snapshot.header.revision, counts, losses }
+}
+
+fn labeled(take cues: List<FoundCue>, list: EditList) -> List<(Loss, FoundCue)> {
+  var losses = List<(Loss, FoundCue)>()
+  for cue in take cues {
+    loss: Loss = if list.home_of(cue.period) is none { :removed } else { :trimmed }
+    losses.push((loss, cue))
+  }
+
+  losses
+}
+
 // Makes all of a change or none of it. Once this returns, the change survives a power cut. Every
 // change adds one to the revision, so a request that names one takes effect at most once, however
 // often it's retried.
@@ -172,11 +205,7 @@ pub fn apply(path: Path, take request: Request, if_revision: Size? = none) -> Ac
   }
 
   var change = pager.begin(path)
-  actual = change.base.header.revision
-  if if_revision is some(expected) and expected != actual {
-    fail WrongRevision { expected, actual }
-  }
-
+  check_revision(change.base.header.revision, if_revision)
   var contents = decode_contents(change.base.header.root)
 
   // These steps tie the two headers to the contents, which keeps the proof short.

@@ -1,3 +1,4 @@
+import file_details
 import random
 import system { FakeDisk }
 import ./edits { Stretch }
@@ -76,15 +77,24 @@ fn recut_period(cue: Period, stretches: [Stretch]) -> Period? {
 }
 
 fn Model.recut(edit self, stretches: List<Stretch>) {
-  var kept = List<FoundCue>(), trimmed = 0
-  for cue in @cues {
-    period = recut_period(cue.period, stretches) else continue
+  var kept = List<FoundCue>(), losses = List<(Loss, FoundCue)>()
+  for cue in @cues.sorted_by(cue => (cue.period.start, cue.id)) {
+    period = recut_period(cue.period, stretches) else {
+      losses.push((:removed, cue))
+      continue
+    }
+
     kept.push(FoundCue { ..cue, period })
-    if period.end - period.start < cue.period.end - cue.period.start { trimmed += 1 }
+    if period.end - period.start < cue.period.end - cue.period.start {
+      losses.push((:trimmed, cue))
+    }
   }
 
-  counts = Counts { kept: kept.size, trimmed, removed: @cues.size - kept.size }
-  expect apply("film", :recut(EditList.of(stretches))).effect == :recut(counts)
+  removed = @cues.size - kept.size
+  counts = Counts { kept: kept.size, trimmed: losses.size - removed, removed }
+  (list, revision) = (EditList.of(stretches), status("film").revision)
+  expect preview("film", list) == Preview { revision, counts, losses }
+  expect apply("film", :recut(list), revision).effect == :recut(counts)
   @cues = kept
 }
 
@@ -389,6 +399,17 @@ test "a query reads only the pages on its way, and writes none" {
   expect query("film", Period { start: 120_000, end: 120_030 }).size == 4
   expect 0 < Disk.read_at.calls.size - reads <= 10
   expect Disk.changes_tried == changes
+}
+
+test "a dry run needs no right to write, and doesn't wait for another reader" {
+  create_long_film()
+  if each(false, true) { file_details.chmod("film", 0o444) }
+  reader = pager.open("film")
+  changes = Disk.changes_tried
+  expect preview("film", EditList.of([stretch(0, 125_005, 0)])).counts
+    == Counts { kept: 2501, trimmed: 1, removed: 2499 }
+  expect Disk.changes_tried == changes
+  _ = take reader
 }
 
 test "once a retry has been refused, power cuts don't take back the first try" {

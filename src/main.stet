@@ -8,6 +8,7 @@ import ./fields { Damaged }
 import ./index { Acknowledgment, NewCue, Request, WrongRevision }
 import ./lines { BadInput }
 import ./pager { InDoubt }
+import ./plans { Counts }
 import ./spans { CueId }
 import ./times
 import ./tree { NoSuchCue, OutOfTime }
@@ -49,7 +50,7 @@ type Command =
   | import(Condition)  // add the cues on standard input
   | remove(id: CueId, Condition)  // remove a cue
   | shift(from: Text, to: Text, offset: Text, Condition)  // move the cues that start in a period
-  | recut(Condition)  // keep and move the stretches on standard input: FROM, TO and AT
+  | recut(RecutOptions)  // keep and move the stretches on standard input: FROM, TO and AT
   | query(from: Text, to: Text)  // list the cues that overlap a period
   | status  // show the revision and the size
   | check  // show them after checking every page
@@ -58,8 +59,14 @@ data Condition {
   if_revision: Size?,  // refuse unless the index is at this revision, so that a retry is safe
 }
 
+data RecutOptions {
+  dry_run: Bool,       // change nothing, and list the cues that would be trimmed or removed
+  if_revision: Size?,  // refuse unless the index is at this revision, such as a dry run's
+}
+
 Options is cli.Cli { file as "FILE", command as "COMMAND" }
 Condition is cli.Cli { if_revision as "--if-revision N" }
+RecutOptions is cli.Cli { dry_run as "--dry-run", if_revision as "--if-revision N" }
 
 table Exit       | code: u8 {
   refused        | 1
@@ -97,7 +104,12 @@ fn run(path: Path, command: Command) {
     :shift(from, to, offset, condition) => {
       change(path, :shift(lines.read_range(from, to), lines.read_offset(offset)), condition)
     }
-    :recut(condition) => change(path, :recut(read_edit_list()), condition)
+    :recut(RecutOptions { dry_run: true, if_revision }) => {
+      print_preview(index.preview(path, read_edit_list(), if_revision))
+    }
+    :recut(RecutOptions { dry_run: false, if_revision }) => {
+      change(path, :recut(read_edit_list()), Condition { if_revision })
+    }
     :query(from, to) => query(path, lines.read_range(from, to))
     :status => print_status(index.status(path))
     :check => check(path)
@@ -157,6 +169,18 @@ fn read_edit_list() -> EditList {
 fn query(path: Path, period: times.Period) {
   var out = ""
   for cue in index.query(path, period) { lines.put_cue(edit out, cue) }
+  io.with_stdout(print => print(out))
+}
+
+fn print_preview(preview: index.Preview) {
+  Counts { kept, trimmed, removed } = preview.counts
+  var out = "revision {preview.revision}: "
+  out.add("would keep {counted(kept, "cue")}, trim {trimmed}, remove {removed}\n")
+  for (loss, cue) in preview.losses {
+    out.add("{loss.name}\t")
+    lines.put_cue(edit out, cue)
+  }
+
   io.with_stdout(print => print(out))
 }
 

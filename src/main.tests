@@ -326,6 +326,28 @@ test "a recut moves, trims and removes cues as one change" with scenarios {
   })
 }
 
+test "a dry run lists what a recut would trim and remove, and changes nothing" with scenarios {
+  with_reel(() => {
+    before = film_bytes()
+    expect output_of("film recut --dry-run", reel_edits)
+      == "revision 1: would keep 7 cues, trim 4, remove 1\n"
+        + "trimmed\t3\t00:00:18.000\t00:00:23.000\tRuns into the cut\n"
+        + "removed\t4\t00:00:20.000\t00:00:30.000\tOnly\\ntouches\n"
+        + "trimmed\t5\t00:00:29.000\t00:00:32.000\tRuns out of the cut\n"
+        + "trimmed\t7\t00:00:38.000\t00:00:42.000\tA tie\n"
+        + "trimmed\t6\t00:00:39.000\t00:00:43.000\tMostly in the later\n"
+    expect run_command("film recut --dry-run --if-revision 2", input: reel_edits)
+      == failure(1, "the index is at revision 1, not 2")
+    expect film_bytes() == before
+
+    _ = output_of("film recut", "0\t5\t0")
+    expect output_of("film recut --if-revision 2 --dry-run", reel_edits)
+      == "revision 2: would keep 1 cue, trim 0, remove 0\n"
+  })
+}
+
+const recut_commands: List<Text> = ["film recut", "film recut --dry-run"]
+
 test "a recut makes a revision and gives all three counts, whatever it changes" with scenarios {
   with_three_cues(() => {
     expect output_of("film recut", "0\tend\t0")
@@ -342,6 +364,7 @@ test "a recut makes a revision and gives all three counts, whatever it changes" 
 }
 
 test "a bad edit list exits with 2, and names its lines" with scenarios {
+  command = each(recut_commands)
   with_reel(() => {
     before = film_bytes()
     for (list, problem) in [
@@ -358,7 +381,7 @@ test "a bad edit list exits with 2, and names its lines" with scenarios {
       ("0\t5\t0\n5\t9\t5\n20\t21\t7", "line 2 and line 3 overlap in the new film"),
       ("9\tend\t0\n0\t1\t999999999999999", "line 1 and line 2 overlap in the new film"),
     ] {
-      expect run_command("film recut", input: list) == failure(2, problem)
+      expect run_command(command, input: list) == failure(2, problem)
     }
 
     expect film_bytes() == before
@@ -368,7 +391,7 @@ test "a bad edit list exits with 2, and names its lines" with scenarios {
 test "a recut is refused just if a kept cue would end past the last time" with scenarios {
   with_three_cues(() => {
     before = film_bytes()
-    expect run_command("film recut", input: "0\t15\t0\n30\t31\t999999999999999.001")
+    expect run_command(each(recut_commands), input: "0\t15\t0\n30\t31\t999999999999999.001")
       == failure(1, "a cue would move before zero, or past the last time")
     expect film_bytes() == before
 
@@ -389,7 +412,12 @@ test "whatever fails, a recut is made whole or not at all" with scenarios {
 
 test "a recut and another command at once act as if one ran after the other" with scenarios {
   set_time_limit(120s)
-  other = each(Action.shift.arguments, Action.query.arguments, "film recut --if-revision 2")
+  other = each(
+    Action.shift.arguments,
+    Action.query.arguments,
+    "film recut --if-revision 2",
+    "film recut --dry-run",
+  )
   (first, second) = each(("film recut", other), (other, "film recut"))
   with_busy_film(() => {
     check_concurrent(first, second, reads: reads, first_input: busy_edits, second_input: busy_edits)

@@ -187,6 +187,17 @@ pub fn Tree.recut(edit self, edit change: Transaction, list: EditList) -> Counts
   counts
 }
 
+// The cues that a plan trims or removes, as they are now.
+pub fn losses(snapshot: Snapshot, take plan: Plan) -> List<Cue> {
+  Plan { trimmed, removed, .. } = take plan
+  var found = trimmed
+  for piece in take removed {
+    search_in(snapshot, piece, :overlapping(times.all_time), edit found)
+  }
+
+  found
+}
+
 // Nothing has to be merged. Stretches don't overlap, and the sort keeps each one's pieces in order.
 fn in_new_order(take kept: List<Piece>) -> List<Piece> {
   kept.sort_by_int(piece => piece.span().first_start)

@@ -54,6 +54,7 @@ expect_lost_output() {
 
 if [ -c /dev/full ]; then
   expect_lost_output films/a query 0 end
+  printf '0\t2\t0\n' | expect_lost_output films/a recut --dry-run
   expect_lost_output films/a status
   expect_lost_output films/a check
   expect_lost_output --help

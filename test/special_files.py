@@ -5,13 +5,14 @@ import os
 import socket
 import subprocess
 
-READS = ["query 0 end", "status", "check"]
-CHANGES = ["add 1 2 x", "import", "remove 1", "shift 0 end 1"]
+READS = ["query 0 end", "status", "check", "recut --dry-run"]
+CHANGES = ["add 1 2 x", "import", "remove 1", "shift 0 end 1", "recut"]
 
 
 def run(file, command):
     arguments = [os.environ["PROGRAM"], file, *command.split()]
-    result = subprocess.run(arguments, input="", capture_output=True, text=True, timeout=30)
+    stdin = "0\tend\t1\n" if command.startswith("recut") else ""
+    result = subprocess.run(arguments, input=stdin, capture_output=True, text=True, timeout=30)
     return result.returncode, result.stdout, result.stderr
 
 
