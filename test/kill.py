@@ -1,11 +1,12 @@
 #!/usr/bin/env python3
-"""Kills the built program during real shifts, and has several editors shift at once."""
+"""Kills the built program during real shifts and recuts, and has several editors shift at once."""
 import os
 import random
 import shutil
 import subprocess
 import time
 from concurrent.futures import ThreadPoolExecutor
+from pathlib import Path
 
 PROGRAM = os.environ["PROGRAM"]
 
@@ -30,29 +31,39 @@ output_of("original", "import", stdin=b"".join(b"%d\t%d\tcue\n" % (n, n + 1) for
 output_of("original", "shift", "0", "end", "1")
 before = cues("original")
 
-# This interleaves the film's two halves, so that it takes long enough to be killed partway.
-SHIFT = ["film", "shift", "25000", "end", "-24998.5", "--if-revision", "2"]
-shutil.copy("original", "film")
-began = time.monotonic()
-output_of(*SHIFT)
-duration = time.monotonic() - began
-after = cues("film")
-assert after != before
 
-unmoved = 0
-for _ in range(40):
+def kill_partway(*arguments, stdin=b""):
+    change = ["film", *arguments, "--if-revision", "2"]
     shutil.copy("original", "film")
-    process = subprocess.Popen([PROGRAM, *SHIFT], stdout=subprocess.PIPE)
-    time.sleep(random.uniform(0, 1.2 * duration))
-    process.kill()
-    acknowledgment, _ = process.communicate()
+    began = time.monotonic()
+    output_of(*change, stdin=stdin)
+    duration = time.monotonic() - began
+    after = cues("film")
+    assert after != before
 
-    found = cues("film")
-    assert found == after or (found == before and not acknowledgment)
-    unmoved += found == before
-    assert run(*SHIFT).returncode == (0 if found == before else 1)
-    assert cues("film") == after
-print(f"{unmoved} of 40 kills came before the commit")
+    Path("input").write_bytes(stdin)
+    unmoved = 0
+    for _ in range(40):
+        shutil.copy("original", "film")
+        with open("input") as source:
+            process = subprocess.Popen([PROGRAM, *change], stdin=source, stdout=subprocess.PIPE)
+        time.sleep(random.uniform(0, 1.2 * duration))
+        process.kill()
+        acknowledgment, _ = process.communicate()
+
+        found = cues("film")
+        assert found == after or (found == before and not acknowledgment)
+        unmoved += found == before
+        assert run(*change, stdin=stdin).returncode == (0 if found == before else 1)
+        assert cues("film") == after
+    print(f"{arguments[0]}: {unmoved} of 40 kills came before the commit")
+
+
+# These take long enough to be killed partway. The shift interleaves the film's two halves, and the
+# recut puts most of its scenes in reverse order.
+kill_partway("shift", "25000", "end", "-24998.5")
+scenes = [b"%d\t%d.5\t%d\n" % (n, n + 90, 50_000 - n) for n in range(0, 50_000, 100)]
+kill_partway("recut", stdin=b"".join(scenes))
 
 output_of("shared", "init")
 output_of("shared", "add", "0", "1", "cue")
