@@ -73,13 +73,19 @@ pub fn take_apart(edit change: Transaction, branch: Branch) -> List<Piece> {
   contents
 }
 
-// Gives up every page beneath a piece. Leaves are read too, since only they know of long texts.
-pub fn discard(edit change: Transaction, piece: Piece) {
-  match piece {
-    :cue(cue) => cue.text.release(edit change)
-    :branch(branch) => {
-      contents = take_apart(edit change, branch)
-      for child in contents { discard(edit change, child) }
+// Gives up every page beneath some pieces. Leaves are read too, since only they know of long texts.
+pub fn discard(edit change: Transaction, run: [Piece]) {
+  claim if succeeds { same_pages(change, [], old change, run) }
+
+  for at, piece in run {
+    invariant same_pages(change, [], old change, run[..at])
+
+    match piece {
+      :cue(cue) => cue.text.release(edit change)
+      :branch(branch) => {
+        contents = take_apart(edit change, branch)
+        discard(edit change, contents)
+      }
     }
   }
 }

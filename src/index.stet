@@ -154,6 +154,27 @@ pub data Preview { revision: Size, counts: Counts, losses: List<(Loss, FoundCue)
 
 // Says what a recut would do, or fails as it would. It uses the file as a query does.
 pub fn preview(path: Path, list: EditList, if_revision: Size? = none) -> Preview {
+  // It lists each cue that a recut of this revision trims or removes, and no other.
+  claim if succeeds {
+    any pager.open(opened) returned snapshot {
+      opened == path
+        and result.revision == snapshot.header.revision
+        and every pages: Pages, cue: Entry {
+          if pages.agree() {
+            is_loss = cue.recut(list) is none or cue.is_trimmed(list)
+            times_listed(cues_of(result.losses), cue)
+              == if is_loss { copies(pages, snapshot.header, cue) } else { 0 }
+          }
+        }
+    }
+  }
+
+  claim if succeeds {
+    are_labeled(result.losses, list) and is_by_start_and_id(cues_of(result.losses))
+  }
+
+  claim if succeeds and if_revision is some(expected) { result.revision == expected }
+
   snapshot = pager.open(path)
   check_revision(snapshot.header.revision, if_revision)
   plan = Plan.of(snapshot, decode_contents(snapshot.header.root).tree.root, list)
@@ -165,6 +186,8 @@ pub fn preview(path: Path, list: EditList, if_revision: Size? = none) -> Preview
 }
 
 fn labeled(take cues: List<FoundCue>, list: EditList) -> List<(Loss, FoundCue)> {
+  claim cues_of(result) == old cues and are_labeled(result, list)
+
   var losses = List<(Loss, FoundCue)>()
   for cue in take cues {
     loss: Loss = if list.home_of(cue.period) is none { :removed } else { :trimmed }

@@ -90,6 +90,11 @@ fn run(path: Path, command: Command) {
   // Bad input never reaches the index, so it uses up no id and no revision.
   claim if fails BadInput(_) { index.apply never called }
 
+  // A dry run makes no revision.
+  claim if command is :recut(RecutOptions { dry_run: true, .. }) {
+    pager.Transaction.commit never called
+  }
+
   // This ties main's claim about `index.check` to the command.
   claim if succeeds and command is :check { index.check(path) returned _ }
 

@@ -11,7 +11,7 @@ import ./pager { Transaction }
 import ./pieces { Cue, Piece }
 import ./spans
 import ./texts { StoredText }
-import ./times { Period, Time }
+import ./times { Period }
 
 // What's in a file's pages, once they're decoded.
 pub spec data Pages {
@@ -279,7 +279,7 @@ pub spec fn Pages.entries_in(self, run: [Piece]) -> List<Entry> {
 
 // What a recut makes of a cue. It's none if the cue is removed.
 pub spec fn Entry.recut(self, list: EditList) -> Entry? {
-  home = try list.home_of(try times.period(try Time.of(@start), try Time.of(@end)))
+  home = try list.owner(@start, @end)
   inside = Entry { ..self, start: max(@start, home.source.start), end: min(@end, home.source.end) }
   inside.moved(home.at - home.source.start)
 }
@@ -287,4 +287,115 @@ pub spec fn Entry.recut(self, list: EditList) -> Entry? {
 // How many of a run's cues a recut turns into this one.
 pub spec fn Pages.copies_recut(self, run: [Piece], list: EditList, cue: Entry) -> Int {
   @entries_in(run).count(origin => origin.recut(list) == cue)
+}
+
+pub spec fn Entry.is_trimmed(self, list: EditList) -> Bool {
+  @recut(list) is some(kept) and kept.end - kept.start < @end - @start
+}
+
+proof fn entries_within_are_copies(pages: Pages, levels: Int, piece: Piece, cue: Entry) {
+  decreases max(levels, 0)
+  claim pages.entries_within(levels, piece).count_of(cue) == pages.copies_within(levels, piece, cue)
+
+  if piece is :branch(branch) and levels > 0 {
+    stored = cue.moved(-branch.pending_shift)
+    prove every child in pages.pieces(branch.page) {
+      pages.entries_within(levels - 1, child).count_of(stored)
+        == pages.copies_within(levels - 1, child, stored)
+    } by {
+      entries_within_are_copies(pages, levels - 1, child, stored)
+    }
+
+    below = pages.pieces(branch.page).flat_map(child => pages.entries_within(levels - 1, child))
+    counts_add_up(pages, levels - 1, pages.pieces(branch.page), stored)
+    moving_keeps_counts(below, branch.pending_shift, cue)
+  }
+}
+
+proof fn counts_add_up(pages: Pages, levels: Int, run: [Piece], cue: Entry) {
+  require every piece in run {
+    pages.entries_within(levels, piece).count_of(cue) == pages.copies_within(levels, piece, cue)
+  }
+
+  claim run.flat_map(piece => pages.entries_within(levels, piece)).count_of(cue)
+    == run.sum(piece => pages.copies_within(levels, piece, cue))
+
+  if run.size > 0 { counts_add_up(pages, levels, run[..run.size - 1], cue) }
+}
+
+proof fn moving_keeps_counts(cues: [Entry], offset: Int, cue: Entry) {
+  claim cues.map(each => each.moved(offset)).count_of(cue) == cues.count_of(cue.moved(-offset))
+}
+
+// The two ways of saying what a run holds agree.
+pub proof fn entries_are_copies(pages: Pages, run: [Piece], cue: Entry) {
+  claim pages.entries_in(run).count_of(cue) == pages.copies_in(run, cue)
+
+  if run.last() is some(last) {
+    entries_within_are_copies(pages, Int(last.height()), last, cue)
+    entries_are_copies(pages, run[..run.size - 1], cue)
+  }
+}
+
+pub proof fn same_cues_are_recut_alike(
+  pages: Pages,
+  one: [Piece],
+  other: [Piece],
+  list: EditList,
+  cue: Entry,
+) {
+  require every each: Entry { pages.copies_in(one, each) == pages.copies_in(other, each) }
+  claim pages.copies_recut(one, list, cue) == pages.copies_recut(other, list, cue)
+
+  prove every each: Entry {
+    pages.entries_in(one).count_of(each) == pages.entries_in(other).count_of(each)
+  } by {
+    entries_are_copies(pages, one, each)
+    entries_are_copies(pages, other, each)
+  }
+
+  prove is_permutation(pages.entries_in(one), pages.entries_in(other))
+}
+
+// If only one of a run's cues could become this one, it's enough to count that.
+pub proof fn recut_from_one_origin(
+  pages: Pages,
+  run: [Piece],
+  list: EditList,
+  origin: Entry,
+  cue: Entry,
+) {
+  require every other: Entry {
+    if pages.copies_in(run, other) > 0 and other.recut(list) == cue { other == origin }
+  }
+
+  claim pages.copies_recut(run, list, cue)
+    == if origin.recut(list) == cue { pages.copies_in(run, origin) } else { 0 }
+
+  entries_are_copies(pages, run, origin)
+  prove every other in pages.entries_in(run) { pages.copies_in(run, other) > 0 } by {
+    entries_are_copies(pages, run, other)
+  }
+}
+
+// One of the run's cues that a recut turns into this one, if there's any.
+pub spec fn Pages.origin(self, run: [Piece], list: EditList, cue: Entry) -> Entry {
+  opaque
+  @entries_in(run).first_where(origin => origin.recut(list) == cue) else cue
+}
+
+pub proof fn a_recut_makes_up_no_cue(pages: Pages, run: [Piece], list: EditList, cue: Entry) {
+  spec origin = pages.origin(run, list, cue)
+  claim origin.id == cue.id
+  claim if pages.copies_recut(run, list, cue) != 0 {
+    pages.copies_in(run, origin) > 0 and origin.recut(list) == cue
+  }
+
+  entries_are_copies(pages, run, origin)
+}
+
+pub proof fn a_cue_is_recut_alone(stored: Cue, list: EditList) {
+  claim every pages: Pages, cue: Entry {
+    pages.copies_recut([:cue(stored)], list, cue) == Int(pages.entry_of(stored).recut(list) == cue)
+  }
 }

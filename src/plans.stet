@@ -1,9 +1,11 @@
 // What a recut will do to a tree, worked out by reading alone. A recut carries its plan out, and a
 // dry run shows the same plan.
 import ./branches
-import ./edits { EditList }
-import ./fields { PageRef }
-import ./pager { Snapshot }
+import ./builder
+import ./edits { EditList, Stretch }
+import ./fields { PageNumber, PageRef }
+import ./model { Entry, Pages }
+import ./pager { Snapshot, Transaction }
 import ./pieces { Branch, Cue, Piece }
 import ./times { Offset, Period }
 import ./tree { OutOfTime }
@@ -13,6 +15,36 @@ pub data Plan {
   trimmed: List<Cue> = [],  // those of the kept cues that lose a part, as they are now
   removed: List<Piece> = [],
   opened: List<PageRef> = [],  // the pages whose pieces were shared out among those lists
+}
+
+// Whether the plan has gained the cues of a run since it was as `before`, each as the list says.
+pub spec fn Plan.adds_cues(self, before: Plan, run: [Piece], list: EditList) -> Bool {
+  every pages: Pages, cue: Entry {
+    if pages.agree() {
+      had = pages.copies_in(run, cue)
+      pages.copies_in(@kept, cue) - pages.copies_in(before.kept, cue)
+          == pages.copies_recut(run, list, cue)
+        and pages.copies_among(@trimmed, cue) - pages.copies_among(before.trimmed, cue)
+          == (if cue.is_trimmed(list) { had } else { 0 })
+        and pages.copies_in(@removed, cue) - pages.copies_in(before.removed, cue)
+          == (if cue.recut(list) is none { had } else { 0 })
+    }
+  }
+}
+
+pub spec fn Plan.uses(self, pages: Pages, number: PageNumber) -> Int {
+  pages.uses_in(@kept, number)
+    + pages.uses_in(@removed, number)
+    + @opened.count(page => page.number == number)
+}
+
+// The same for the run's pages.
+pub spec fn Plan.adds_pages(self, before: Plan, run: [Piece]) -> Bool {
+  every pages: Pages, number: PageNumber {
+    if pages.agree() {
+      @uses(pages, number) == before.uses(pages, number) + pages.uses_in(run, number)
+    }
+  }
 }
 
 pub data Counts { kept: Int, trimmed: Int, removed: Int }
@@ -27,6 +59,9 @@ pub fn Plan.counts(self) -> Counts {
 
 // Fails if a kept cue would end past the last time.
 pub fn Plan.of(snapshot: Snapshot, root: Branch?, list: EditList) -> Plan {
+  claim if succeeds { result.adds_cues(Plan {}, builder.as_run(root), list) }
+  claim if succeeds { result.adds_pages(Plan {}, builder.as_run(root)) }
+
   var plan = Plan {}
 
   // The root is never kept whole, since its page may be too empty to go under another.
@@ -35,13 +70,44 @@ pub fn Plan.of(snapshot: Snapshot, root: Branch?, list: EditList) -> Plan {
 }
 
 fn Plan.open(edit self, snapshot: Snapshot, branch: Branch, list: EditList) {
-  @opened.push(branch.page)
+  claim if succeeds { @adds_cues(old self, [:branch(branch)], list) }
+  claim if succeeds { @adds_pages(old self, [:branch(branch)]) }
+
   children = branches.children(snapshot, branch)
-  for child in take children { @add(snapshot, child, list) }
+  spec all = children
+  prove every pages: Pages, cue: Entry {
+    if pages.agree() {
+      pages.copies_recut(all, list, cue) == pages.copies_recut([:branch(branch)], list, cue)
+    }
+  } by {
+    model.same_cues_are_recut_alike(pages, all, [:branch(branch)], list, cue)
+  }
+
+  prove every pages: Pages, number: PageNumber {
+    if pages.agree() {
+      pages.uses(:branch(branch), number)
+        == Int(branch.page.number == number) + pages.uses_in(all, number)
+    }
+  } by {
+    model.branch_uses_its_page(pages, branch, all, number)
+  }
+
+  for at, child in take children {
+    invariant @adds_cues(old self, all[..at], list)
+    invariant @adds_pages(old self, all[..at])
+
+    @add(snapshot, child, list)
+  }
+
+  @opened.push(branch.page)
 }
 
 // A branch is opened only if the edge of a stretch falls inside its span.
 fn Plan.add(edit self, snapshot: Snapshot, take piece: Piece, list: EditList) {
+  claim if succeeds { @adds_cues(old self, [old piece], list) }
+  claim if succeeds { @adds_pages(old self, [old piece]) }
+
+  proof judged_with_its_piece(piece, list)
   extent = Period { start: piece.span().first_start, end: piece.span().last_end }
   home = list.home_of(extent) else return @removed.push(piece)
   inside = home.trim(extent)
@@ -50,6 +116,13 @@ fn Plan.add(edit self, snapshot: Snapshot, take piece: Piece, list: EditList) {
   match take piece {
     :branch(branch) => @open(snapshot, branch, list)
     :cue(cue) => {
+      proof model.a_cue_is_recut_alone(cue, list)
+      prove every pages: Pages {
+        pages.entry_of(cue).is_trimmed(list)
+          and pages.entry_of(cue).recut(list)
+            == pages.entry_of(Cue { ..cue, period: inside }).moved(home.offset())
+      }
+
       @keep(:cue(Cue { ..cue, period: inside }), home.offset())
       @trimmed.push(cue)
     }
@@ -57,5 +130,75 @@ fn Plan.add(edit self, snapshot: Snapshot, take piece: Piece, list: EditList) {
 }
 
 fn Plan.keep(edit self, take piece: Piece, offset: Offset) {
+  claim every pages: Pages, cue: Entry {
+    if succeeds {
+      pages.copies_in(@kept, cue)
+        == pages.copies_in(old @kept, cue) + pages.copies(old piece, cue.moved(-offset))
+    }
+  }
+
+  claim if succeeds { @adds_pages(old self, [old piece]) }
+
   @kept.push(piece.shifted(offset) else fail OutOfTime {})
+}
+
+// Gives up every page of the old tree but those beneath the kept pieces.
+pub fn Plan.release_unused(self, edit change: Transaction) {
+  claim every pages: Pages, number: PageNumber {
+    if succeeds and pages.agree() {
+      change.times_spare(pages, number) + pages.uses_in(@kept, number)
+        == (old change).times_spare(pages, number) + @uses(pages, number)
+    }
+  }
+
+  branches.discard(edit change, @removed)
+  spec discarded = change
+  for at, page in @opened {
+    invariant every pages: Pages, number: PageNumber {
+      change.times_spare(pages, number)
+        == discarded.times_spare(pages, number) + @opened[..at].count(done => done.number == number)
+    }
+
+    change.release(page)
+  }
+}
+
+// If a piece is outside every stretch, or wholly inside one, so is every cue beneath it.
+proof fn judged_with_its_piece(piece: Piece, list: EditList) {
+  spec (start, end) = (piece.span().first_start, piece.span().last_end)
+  claim every pages: Pages, cue: Entry {
+    if list.owner(start, end) is none {
+      pages.copies_recut([piece], list, cue) == 0
+        and (pages.copies(piece, cue) == 0 or cue.recut(list) is none)
+    }
+  } by {
+    cues_share_its_owner(pages, piece, list)
+    model.recut_from_one_origin(pages, [piece], list, cue, cue)
+  }
+
+  claim every pages: Pages, cue: Entry, home: Stretch {
+    if list.owner(start, end) == home and home.holds(start, end) {
+      pages.copies_recut([piece], list, cue) == pages.copies(piece, cue.moved(-home.offset()))
+        and (pages.copies(piece, cue) == 0 or cue.recut(list) == cue.moved(home.offset()))
+    }
+  } by {
+    cues_share_its_owner(pages, piece, list)
+    model.recut_from_one_origin(pages, [piece], list, cue.moved(-home.offset()), cue)
+  }
+}
+
+proof fn cues_share_its_owner(pages: Pages, piece: Piece, list: EditList) {
+  spec (start, end) = (piece.span().first_start, piece.span().last_end)
+
+  require if list.owner(start, end) is some(home) { home.holds(start, end) }
+
+  claim every cue: Entry {
+    if pages.copies(piece, cue) != 0 {
+      start <= cue.start < cue.end <= end
+        and list.owner(cue.start, cue.end) == list.owner(start, end)
+    }
+  } by {
+    model.cues_are_in_their_span(pages, piece, cue)
+    edits.a_part_has_the_same_owner(list, start, end, cue.start, cue.end)
+  }
 }

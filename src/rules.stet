@@ -96,7 +96,85 @@ pub proof fn no_cue_is_repeated(pages: Pages, request: Request, before: Contents
   }
 
   claim has_distinct_ids(pages, after)
+
+  if request is :recut(list) { no_cue_is_split(pages, list, before, after) }
 }
+
+proof fn no_cue_is_split(pages: Pages, list: EditList, before: Contents, after: Contents) {
+  spec run = before.tree.as_run()
+
+  require has_distinct_ids(pages, before) and after.next_id == before.next_id
+  require every cue: Entry {
+    after.tree.copies(pages, cue) == pages.copies_recut(run, list, cue)
+  }
+
+  claim has_distinct_ids(pages, after)
+
+  prove every cue: Entry {
+    origin = pages.origin(run, list, cue)
+    if after.tree.copies(pages, cue) != 0 {
+      after.tree.copies(pages, cue) == 1
+        and before.tree.copies(pages, origin) == 1
+        and origin.id == cue.id
+        and origin.recut(list) == cue
+    }
+  } by {
+    model.a_recut_makes_up_no_cue(pages, run, list, cue)
+    if after.tree.copies(pages, cue) != 0 {
+      a_cue_is_recut_once(pages, list, before, pages.origin(run, list, cue), cue)
+    }
+  }
+}
+
+proof fn a_cue_is_recut_once(
+  pages: Pages,
+  list: EditList,
+  before: Contents,
+  origin: Entry,
+  cue: Entry,
+) {
+  require has_distinct_ids(pages, before)
+  require before.tree.copies(pages, origin) > 0 and origin.recut(list) == cue
+  claim pages.copies_recut(before.tree.as_run(), list, cue) == 1
+
+  model.recut_from_one_origin(pages, before.tree.as_run(), list, origin, cue)
+}
+
+// A cue that overlaps any kept stretch is there once afterward, with its id and text, wholly inside
+// its stretch's new place.
+pub proof fn no_kept_cue_is_lost(pages: Pages, list: EditList, before: Contents, cue: Entry) {
+  require has_distinct_ids(pages, before) and before.tree.copies(pages, cue) > 0
+  require any stretch in list.stretches {
+    max(cue.start, stretch.source.start) < min(cue.end, stretch.source.end)
+  }
+
+  claim cue.recut(list) is some(kept)
+    and copies_after(:recut(list), pages, before, kept) == 1
+    and (kept.id, kept.text) == (cue.id, cue.text)
+    and list.owner(cue.start, cue.end) is some(home)
+    and home.at <= kept.start < kept.end <= home.at + (home.source.end - home.source.start)
+
+  edits.what_overlaps_has_an_owner(list, cue.start, cue.end)
+  if cue.recut(list) is some(moved) { a_cue_is_recut_once(pages, list, before, cue, moved) }
+}
+
+// Cues that didn't overlap before a recut never overlap after it.
+pub proof fn a_recut_makes_no_collision(list: EditList, one: Entry, other: Entry) {
+  require one.end <= other.start
+  claim if one.recut(list) is some(a) and other.recut(list) is some(b) {
+    a.end <= b.start or b.end <= a.start
+  }
+}
+
+// ## What a dry run says of them
+
+spec fn are_labeled(losses: [(Loss, FoundCue)], list: EditList) -> Bool {
+  every each in losses {
+    (each.0 == :removed) == (list.owner(each.1.period.start, each.1.period.end) is none)
+  }
+}
+
+spec fn cues_of(losses: [(Loss, FoundCue)]) -> [FoundCue] { losses.map(each => each.1) }
 
 // ## The pages of a revision
 

@@ -179,19 +179,43 @@ pub fn Tree.shift(edit self, edit change: Transaction, starts: Period, offset: O
 
 // Keeps the cues that overlap the list's stretches, each trimmed to its stretch and moved with it.
 pub fn Tree.recut(edit self, edit change: Transaction, list: EditList) -> Counts {
+  claim every pages: Pages, cue: Entry {
+    if succeeds and pages.agree() {
+      @copies(pages, cue) == pages.copies_recut((old self).as_run(), list, cue)
+    }
+  }
+
+  claim if succeeds {
+    same_pages(change, @as_run(), old change, (old self).as_run())
+  }
+
   plan = Plan.of(change.base, @root, list)
   counts = plan.counts()
-  for page in plan.opened { change.release(page) }
-  for piece in plan.removed { branches.discard(edit change, piece) }
+  plan.release_unused(edit change)
   @root = builder.build(edit change, in_new_order(take plan.kept))
   counts
 }
 
 // The cues that a plan trims or removes, as they are now.
 pub fn losses(snapshot: Snapshot, take plan: Plan) -> List<Cue> {
+  claim every pages: Pages, cue: Entry {
+    if succeeds and pages.agree() {
+      pages.copies_among(result, cue)
+        == pages.copies_among(old plan.trimmed, cue) + pages.copies_in(old plan.removed, cue)
+    }
+  }
+
   Plan { trimmed, removed, .. } = take plan
   var found = trimmed
-  for piece in take removed {
+  for at, piece in take removed {
+    invariant every pages: Pages, cue: Entry {
+      if pages.agree() {
+        pages.copies_among(found, cue)
+          == pages.copies_among(old plan.trimmed, cue)
+            + pages.copies_in((old plan.removed)[..at], cue)
+      }
+    }
+
     search_in(snapshot, piece, :overlapping(times.all_time), edit found)
   }
 
@@ -200,6 +224,8 @@ pub fn losses(snapshot: Snapshot, take plan: Plan) -> List<Cue> {
 
 // Nothing has to be merged. Stretches don't overlap, and the sort keeps each one's pieces in order.
 fn in_new_order(take kept: List<Piece>) -> List<Piece> {
+  claim pieces.in_order(result) and is_permutation(result, old kept)
+
   kept.sort_by_int(piece => piece.span().first_start)
   if not kept.is_empty() and pieces.span_of(kept) is none { panic("stretches must not interleave") }
   kept
