@@ -106,15 +106,10 @@ fn joined(sorted: [Stretch]) -> List<Stretch> {
 
   var whole = List<Stretch>()
   for done, next in sorted {
-    invariant are_in_old_order(whole) and land_apart(whole) and are_joined(whole)
     invariant every earlier in whole {
       every later in done..sorted.size {
         earlier.source.end <= sorted[later].source.start and earlier.lands_apart(sorted[later])
       }
-    }
-
-    invariant every time: Int, offset: Int {
-      moves(whole, time, offset) == moves(sorted[..done], time, offset)
     }
 
     if whole.last() is some(last)
@@ -201,12 +196,11 @@ pub proof fn what_overlaps_has_an_owner(list: EditList, start: Int, end: Int) {
   }
 }
 
-// That's so unless the edge of a stretch falls inside the whole.
+// Unless the edge of a stretch falls inside a period, each part of it has the same owner.
 pub proof fn a_part_has_the_same_owner(list: EditList, start: Int, end: Int, from: Int, to: Int) {
   require start <= from < to <= end
   require if list.owner(start, end) is some(home) { home.holds(start, end) }
   claim list.owner(from, to) == list.owner(start, end)
 
   what_overlaps_has_an_owner(list, start, end)
-  what_overlaps_has_an_owner(list, from, to)
 }

@@ -351,7 +351,7 @@ pub proof fn same_cues_are_recut_alike(
     pages.entries_in(one).count_of(each) == pages.entries_in(other).count_of(each)
   } by {
     entries_are_copies(pages, one, each)
-    entries_are_copies(pages, other, each)
+    entries_are_copies(pages, other, each)  // So both sides are the number of copies.
   }
 
   prove is_permutation(pages.entries_in(one), pages.entries_in(other))
@@ -373,9 +373,7 @@ pub proof fn recut_from_one_origin(
     == if origin.recut(list) == cue { pages.copies_in(run, origin) } else { 0 }
 
   entries_are_copies(pages, run, origin)
-  prove every other in pages.entries_in(run) { pages.copies_in(run, other) > 0 } by {
-    entries_are_copies(pages, run, other)
-  }
+  prove every other in pages.entries_in(run) { pages.copies_in(run, other) > 0 }
 }
 
 // One of the run's cues that a recut turns into this one, if there's any.

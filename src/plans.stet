@@ -198,6 +198,7 @@ proof fn cues_share_its_owner(pages: Pages, piece: Piece, list: EditList) {
         and list.owner(cue.start, cue.end) == list.owner(start, end)
     }
   } by {
+    // A piece holds no cue outside its span.
     model.cues_are_in_their_span(pages, piece, cue)
     edits.a_part_has_the_same_owner(list, start, end, cue.start, cue.end)
   }
