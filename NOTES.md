@@ -3,8 +3,10 @@
 ## Open questions about the spec
 - Must dropping half of a million cues write fewer than 100 pages even if their texts are very long?
   Every freed page is put in the free list, which takes a page for each 1,020. So the bound holds
-  for texts of up to 655 bytes, which are kept in the leaves, but not if most are longer and have
-  pages of their own. Doing better would take a new layout for the file, so I left it.
+  for texts of up to 200 bytes, however empty edits have left the leaves. With texts of 655 bytes,
+  it took 85 pages after one import, and 119 once a second had split the leaves. Longer texts have
+  pages of their own, and it took 496. Doing better would take a new layout for the file, so I left
+  it.
 
 ## Rules that must always hold
 1. A query lists exactly the cues that overlap its period, at their times after every change so far.
