@@ -30,8 +30,13 @@ spec fn are_in_old_order(stretches: [Stretch]) -> Bool {
   }
 }
 
+// Whether its new place goes on past this time.
+spec fn Stretch.outlasts(self, time: Int) -> Bool {
+  @is_endless or time < @at + (@source.end - @source.start)
+}
+
 spec fn Stretch.lands_apart(self, other: Stretch) -> Bool {
-  @lands_before(other) or other.lands_before(self)
+  not (@outlasts(other.at) and other.outlasts(@at))
 }
 
 spec fn land_apart(stretches: [Stretch]) -> Bool {
