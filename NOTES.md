@@ -1,12 +1,13 @@
 # Notes
 
 ## Open questions about the spec
-- Must dropping half of a million cues write fewer than 100 pages even if their texts are very long?
-  Every freed page is put in the free list, which takes a page for each 1,020. So the bound holds
-  for texts of up to 200 bytes, however empty edits have left the leaves. With texts of 655 bytes,
-  it took 85 pages after one import, and 119 once a second had split the leaves. Longer texts have
-  pages of their own, and it took 496. Doing better would take a new layout for the file, so I left
-  it.
+- What should `--srt` do with a blank line in a text? SubRip has no escapes, and a blank line ends a
+  cue, so a player would lose the rest of the text or take it for another cue. I leave out lines
+  that are empty or only ASCII whitespace. A line with a no-break space stays, and can serve as a
+  gap.
+- Should `--srt` alter a text's line that looks like SubRip's line of times? A lenient player may
+  start a cue there, even with no blank line before it. The ticket says that there are no escapes,
+  so it passes through.
 
 ## Rules that must always hold
 1. A query lists exactly the cues that overlap its period, at their times after every change so far.
@@ -24,6 +25,9 @@
 10. A dry run tells me exactly what the recut of that revision does.
 11. The pages that a recut writes grow with its stretches and trimmed cues, and hardly with the cues
     that it moves or removes.
+12. The times in SubRip output are right to the millisecond.
+13. Asking for SubRip changes no cue and makes no revision.
+14. Each cue is just one block of SubRip, whatever its text.
 
 ## Other rules
 ### Settled by the owner
@@ -40,6 +44,10 @@
 - A query goes on where the disk has no sync.
 - If FILE is a link, it's resolved, so that the folder that's synced is the one that holds the file.
 - `-h` asks for help, even in the place of a cue's text, unless it comes after `--`.
+- A recut that drops very long texts may write more than 100 pages, since the free list takes a page
+  for each 1,020 that are freed.
+- A dry run may miss damage in pages that it doesn't read, which the recut then meets. Those are the
+  free list, and the neighboring pages that a recut rebalances.
 
 ### The rest
 - Ids count up from 1. A cue keeps its id through shifts, and an id is never given out again.
@@ -72,5 +80,6 @@
 - `remove` finds a cue by the range of ids that each branch records. Where ids are far from the
   order of the times, it may read much of the file, though it still writes only a few pages.
 - A recut reads every page of what it removes, in order to free the pages of long texts. So damage
-  there stops it with 3. A dry run doesn't read the free list, or the neighboring pages that a recut
-  rebalances, so it may miss damage that the recut then meets.
+  there stops it with 3.
+- In SubRip output, a text's CR LF or lone CR is a line break, and is written as LF. A cue whose
+  text is empty or all blank still has its numbered block, with one empty line as its text.
