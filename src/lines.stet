@@ -68,6 +68,12 @@ fn explain(problem: BadList) -> Text {
   }
 }
 
+pub fn format(cues: [FoundCue]) -> Text {
+  var out = ""
+  for cue in cues { put_cue(edit out, cue) }
+  out
+}
+
 pub fn put_cue(edit out: Text, cue: FoundCue) {
   (start, end) = (times.format_time(cue.period.start), times.format_time(cue.period.end))
   out.add("{cue.id}\t{start}\t{end}\t{escaped(cue.text)}\n")

@@ -10,6 +10,7 @@ import ./lines { BadInput }
 import ./pager { InDoubt }
 import ./plans { Counts }
 import ./spans { CueId }
+import ./subrip
 import ./times
 import ./tree { NoSuchCue, OutOfTime }
 
@@ -41,7 +42,8 @@ claim never uses files except [
 ]
 
 // Keeps subtitle cues in a file. A time is [[HOURS:]MINUTES:]SECONDS[.FRACTION]. A period includes
-// its start but not its end. In shift, recut and query, TO may be the word "end".
+// its start but not its end. In shift, recut and query, TO may be the word "end". With --srt, a
+// query answers as SubRip.
 data Options { file: cli.File, command: Command }
 
 type Command =
@@ -51,7 +53,7 @@ type Command =
   | remove(id: CueId, Condition)  // remove a cue
   | shift(from: Text, to: Text, offset: Text, Condition)  // move the cues that start in a period
   | recut(RecutOptions)  // keep and move the stretches on standard input: FROM, TO and AT
-  | query(from: Text, to: Text)  // list the cues that overlap a period
+  | query(from: Text, to: Text, QueryOptions)  // list the cues that overlap a period
   | status  // show the revision and the size
   | check  // show them after checking every page
 
@@ -64,9 +66,14 @@ data RecutOptions {
   if_revision: Size?,  // refuse unless the index is at this revision, such as a dry run's
 }
 
+data QueryOptions {
+  srt: Bool,  // give the answer as SubRip, which players take
+}
+
 Options is cli.Cli { file as "FILE", command as "COMMAND" }
 Condition is cli.Cli { if_revision as "--if-revision N" }
 RecutOptions is cli.Cli { dry_run as "--dry-run", if_revision as "--if-revision N" }
+QueryOptions is cli.Cli { srt as "--srt" }
 
 table Exit       | code: u8 {
   refused        | 1
@@ -115,7 +122,7 @@ fn run(path: Path, command: Command) {
     :recut(RecutOptions { dry_run: false, if_revision }) => {
       change(path, :recut(read_edit_list()), Condition { if_revision })
     }
-    :query(from, to) => query(path, lines.read_range(from, to))
+    :query(from, to, options) => query(path, lines.read_range(from, to), options)
     :status => print_status(index.status(path))
     :check => check(path)
   }
@@ -171,9 +178,9 @@ fn read_edit_list() -> EditList {
 }
 
 // The file is unlocked before anything is printed, so a slow reader holds nobody up.
-fn query(path: Path, period: times.Period) {
-  var out = ""
-  for cue in index.query(path, period) { lines.put_cue(edit out, cue) }
+fn query(path: Path, period: times.Period, options: QueryOptions) {
+  cues = index.query(path, period)
+  out = if options.srt { subrip.format(cues) } else { lines.format(cues) }
   io.with_stdout(print => print(out))
 }
 

@@ -60,7 +60,7 @@ test "trouble with the file exits with 3" with scenarios {
 }
 
 test "a missing file or a folder is named as it was typed" with scenarios {
-  command = each("query 0 end", "status", "check", "add 1 2 x")
+  command = each("query 0 end", "query 0 end --srt", "status", "check", "add 1 2 x")
   with_empty_film(() => {
     write_file("folder/notes", "")
     expect run_command("typo {command}") == failure(3, "typo: no such file or folder")
@@ -137,7 +137,7 @@ test "a check finds damage that a status doesn't read" with scenarios {
     _ = output_of("film add 1 2 a")
     flip_bit(8192)
     expect output_of("film status") == "revision 1: 1 cue in 1 page\n"
-    expect run_command("film {each("check", "query 0 end")}")
+    expect run_command("film {each("check", "query 0 end", "query 0 end --srt")}")
       == failure(3, "film is damaged: page 1 has a bad checksum")
   })
 }
@@ -421,6 +421,63 @@ test "a recut and another command at once act as if one ran after the other" wit
   (first, second) = each(("film recut", other), (other, "film recut"))
   with_busy_film(() => {
     check_concurrent(first, second, reads: reads, first_input: busy_edits, second_input: busy_edits)
+  })
+}
+
+// ## SubRip
+
+const talk_cues = "0:20\t0:22\tA friend.\n"
+  + "0:10\t0:12.5\tWho goes there?\n"
+  + "0:30\t0:33.007\t- Pass.\\n- <i>Gracias, señor.</i>\n"
+  + "0:20\t0:21\tOpen C:\\\\new\n"
+  + "100:00:00\t100:00:01\tThe end\n"
+
+fn with_talk(scene: fn()) {
+  with_empty_film(() => {
+    expect output_of("film import", talk_cues) == "revision 1: added cues 1 to 5, wrote 1 page\n"
+    scene()
+  })
+}
+
+test "SubRip numbers each answer's cues from 1, and changes nothing" with scenarios {
+  with_talk(() => {
+    before = film_bytes()
+    expect output_of("film query 0 end --srt")
+      == "1\n00:00:10,000 --> 00:00:12,500\nWho goes there?\n\n"
+        + "2\n00:00:20,000 --> 00:00:22,000\nA friend.\n\n"
+        + "3\n00:00:20,000 --> 00:00:21,000\nOpen C:\\new\n\n"
+        + "4\n00:00:30,000 --> 00:00:33,007\n- Pass.\n- <i>Gracias, señor.</i>\n\n"
+        + "5\n100:00:00,000 --> 100:00:01,000\nThe end\n\n"
+    expect output_of("film query 0:21 0:31 --srt")
+      == "1\n00:00:20,000 --> 00:00:22,000\nA friend.\n\n"
+        + "2\n00:00:30,000 --> 00:00:33,007\n- Pass.\n- <i>Gracias, señor.</i>\n\n"
+    expect output_of("film query 0:12.5 0:20 --srt") == ""
+    expect run_command("film query 0:20 0:10 --srt") == failure(2, "0:10 isn't after 0:20")
+    expect film_bytes() == before
+  })
+}
+
+test "SubRip has the times that a recut gave" with scenarios {
+  with_talk(() => {
+    expect output_of("film recut", "0:31\t0:40\t0\n0\t0:15\t0:09\n")
+      == "revision 2: kept 2 cues, trimmed 1, removed 3, wrote 2 pages\n"
+    expect output_of("film query 0 end --srt")
+      == "1\n00:00:00,000 --> 00:00:02,007\n- Pass.\n- <i>Gracias, señor.</i>\n\n"
+        + "2\n00:00:19,000 --> 00:00:21,500\nWho goes there?\n\n"
+  })
+}
+
+test "SubRip is right to the last millisecond that there is" with scenarios {
+  with_empty_film(() => {
+    _ = output_of("film add 999999999999999.999 1000000000000000 last")
+    expect output_of("film query 0 end --srt")
+      == "1\n277777777777:46:39,999 --> 277777777777:46:40,000\nlast\n\n"
+  })
+}
+
+test "the help shows --srt" with scenarios {
+  with_empty_film(() => {
+    expect output_of(each("--help", "film query --help")).contains("--srt")
   })
 }
 

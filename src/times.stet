@@ -52,7 +52,8 @@ pub fn parse_offset(text: Str) -> Offset? {
   parse_time(text.trim_prefix("+"))
 }
 
-pub fn format_time(time: Time) -> Text {
+pub fn format_time(time: Time, point: Str = ".") -> Text {
   (hours, minutes, seconds) = (time / 3_600_000, time / 60_000 % 60, time / 1000 % 60)
-  "{hours.zero_pad(2)}:{minutes.zero_pad(2)}:{seconds.zero_pad(2)}.{(time % 1000).zero_pad(3)}"
+  ms = time % 1000
+  "{hours.zero_pad(2)}:{minutes.zero_pad(2)}:{seconds.zero_pad(2)}{point}{ms.zero_pad(3)}"
 }
