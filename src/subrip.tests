@@ -1,0 +1,63 @@
+import ./times { Period }
+
+const heading = "1\n00:00:00,001 --> 00:00:00,002\n"
+
+fn with_text(text: Str) -> Text {
+  format([FoundCue { id: 7, period: Period { start: 1, end: 2 }, text }])
+}
+
+test "any line break is one LF, and blank lines are left out" {
+  text = each("a\nb", "a\r\nb", "a\rb", "a\n\nb", "a\n \t\nb", "\na\r\n\r\nb\n", "a\nb\r")
+  expect with_text(text) == "{heading}a\nb\n\n"
+}
+
+test "a cue with nothing to show still has its block" {
+  expect with_text(each("", " ", "\n", "\r\n\t")) == "{heading}\n\n"
+}
+
+test "all else in a text passes through" {
+  text = each(" a\t\n\tb ", `C:\new {\an8}<i>&amp;`, "a\n\u{a0}\nb", "\u{feff}a", "2\na --> b")
+  expect with_text(text) == "{heading}{text}\n\n"
+}
+
+// Reads as a player does, ending a block at any blank line.
+fn blocks_in(file: Str) -> List<List<Text>> {
+  var blocks = List<List<Text>>(), is_in_block = false
+  for line in file.split('\n') {
+    if line.trim().is_empty() {
+      is_in_block = false
+      continue
+    }
+
+    if not is_in_block { blocks.push([]) }
+    is_in_block = true
+    blocks[blocks.size - 1].push(line)
+  }
+
+  blocks
+}
+
+const awkward_parts: List<Text> = ["\n", "\r", " ", "\t", "é", "\\", "\n\n{heading}"]
+
+test "a player finds each cue's times and words, and no other cue" (
+  drawn: List<(Period, List<u8>)>,
+) {
+  cues = drawn.map(((period, picks)) => {
+    FoundCue { id: 7, period, text: picks.map(n => awkward_parts[n % awkward_parts.size]).join("") }
+  })
+
+  file = format(cues)
+  expect not file.has('\r')
+
+  blocks = blocks_in(file)
+  expect blocks.size == cues.size
+  for at, cue in cues {
+    lines = blocks[at]
+    expect lines[0] == "{at + 1}"
+    expect lines[1].cut_text(" --> ") is (start, some(end))
+      and times.parse_time(start) == cue.period.start
+      and times.parse_time(end) == cue.period.end
+    shown = lines[2..].join("\n")
+    expect shown.words().list() == cue.text.words().list()
+  }
+}
