@@ -27,6 +27,11 @@ def line(cue_id, start):
     return f"{clock(start)}\t{clock(start + 2000)}\tThis is what somebody says in cue {cue_id}.\n"
 
 
+def block(number, start, cue_id):
+    times = f"{clock(start)} --> {clock(start + 2000)}".replace(".", ",")
+    return f"{number}\n{times}\nThis is what somebody says in cue {cue_id}.\n\n"
+
+
 def shift(low, high, offset, max_pages):
     selected = [cue_id for cue_id, start in starts.items() if low <= start < high]
     for cue_id in selected:
@@ -40,6 +45,8 @@ def query(low, high):
     found = sorted((start, cue_id) for cue_id, start in starts.items() if low - 2000 < start < high)
     expected = "".join(f"{cue_id}\t{line(cue_id, start)}" for start, cue_id in found)
     assert run("query", clock(low), clock(high)) == expected
+    expected = "".join(block(number, *cue) for number, cue in enumerate(found, 1))
+    assert run("query", clock(low), clock(high), "--srt") == expected
 
 
 def start_of(percent):

@@ -22,6 +22,8 @@ expect_exit 0 films/a init
 expect_exit 0 films/a add 1 3 "$(printf -- '- Who?\n- Me.')"
 expect_exit 0 films/a query 0 end
 expect_out '1\t00:00:01.000\t00:00:03.000\t- Who?\\n- Me.\n'
+expect_exit 0 films/a query 0 end --srt
+expect_out '1\n00:00:01,000 --> 00:00:03,000\n- Who?\n- Me.\n\n'
 
 expect_exit 2 films/a add 1 3 "$(printf 'caf\351')"
 expect_exit 3 films/a init
@@ -54,6 +56,7 @@ expect_lost_output() {
 
 if [ -c /dev/full ]; then
   expect_lost_output films/a query 0 end
+  expect_lost_output films/a query 0 end --srt
   printf '0\t2\t0\n' | expect_lost_output films/a recut --dry-run
   expect_lost_output films/a status
   expect_lost_output films/a check

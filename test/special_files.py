@@ -5,7 +5,7 @@ import os
 import socket
 import subprocess
 
-READS = ["query 0 end", "status", "check", "recut --dry-run"]
+READS = ["query 0 end", "query 0 end --srt", "status", "check", "recut --dry-run"]
 CHANGES = ["add 1 2 x", "import", "remove 1", "shift 0 end 1", "recut"]
 
 
