@@ -102,6 +102,9 @@ fn run(path: Path, command: Command) {
     pager.Transaction.commit never called
   }
 
+  // Nor does a query, in either format.
+  claim if command is :query(_, _, _) { pager.Transaction.commit never called }
+
   // This ties main's claim about `index.check` to the command.
   claim if succeeds and command is :check { index.check(path) returned _ }
 
@@ -179,6 +182,16 @@ fn read_edit_list() -> EditList {
 
 // The file is unlocked before anything is printed, so a slow reader holds nobody up.
 fn query(path: Path, period: times.Period, options: QueryOptions) {
+  // It writes no page, and makes no revision.
+  claim pager.Transaction.write never called and pager.publish never called
+
+  // The SubRip that's printed has just the cues that were found, in their order.
+  claim if succeeds and options.srt {
+    any index.query(opened, asked) returned found {
+      opened == path and asked == period and io.printed() == subrip.file_of(found)
+    }
+  }
+
   cues = index.query(path, period)
   out = if options.srt { subrip.format(cues) } else { lines.format(cues) }
   io.with_stdout(print => print(out))
