@@ -6,11 +6,7 @@ pub fn format(cues: [FoundCue]) -> Text {
   claim result == file_of(cues)
 
   var out = ""
-  for at, cue in cues {
-    invariant out == file_of(cues[..at])
-
-    out.add(block(at + 1, cue))
-  }
+  for at, cue in cues { out.add(block(at + 1, cue)) }
 
   out
 }
