@@ -48,3 +48,67 @@ I saw each of these. The first two bear on the open questions in NOTES.md. I had
   file, `-h` as a text asks for help, and a dry run misses damage that the recut meets.
 
 I didn't try power cuts, or a reader who may not write the file.
+
+## 2027-01-06, at a539079 (a second look)
+I looked where the review above didn't, and found two bugs, both rare. I saw no wrong time or panic.
+
+### Bug: a refused change can destroy a file that isn't an index
+```sh
+cuetree film init; cuetree film add 1 2 x
+head -c 3000 /dev/zero > notes; seq 200000 > script
+tar cf film.tar notes film script
+cuetree film.tar shift 0 end 1  # A slip for `film`.
+```
+- **The right answer** is to exit with 3 and leave the archive as it is. With `notes` left out, the
+  program does that, and says "it isn't a cue index".
+- **The program** says "page 1 has a bad checksum" and exits with 3, but has cut film.tar from
+  1,310,720 bytes to 12,288, without saying so. `script` is gone from it, and so are the archived
+  index's cues. A shift that's refused for a wrong `--if-revision` cuts it too. Beforehand,
+  `cuetree film.tar status` prints `revision 1: 1 cue in 1 page` and exits with 0.
+- It needs an index that begins just 4,096 bytes into the other file. Here that means a `notes` of
+  2,561 to 3,072 bytes.
+
+### Bug: after a kill, a query fails on a writable disk that has no sync
+I had no such disk, so strace gives the answer that the program takes for one.
+```sh
+cuetree k init; cuetree k add 1 2 x
+strace -o /dev/null -e inject=fsync:signal=KILL:when=3 cuetree k shift 0 end 5
+strace -o /dev/null -e inject=fsync:error=EINVAL cuetree k query 0 end
+```
+- **The right answer** lists the cue. NOTES.md has it as settled that "a query goes on where the
+  disk has no sync". It does go on if there was no kill, or if the file may not be written.
+- **The program** says "the path or the operation is invalid" and exits with 3, on each try. So do
+  `status` and `check`.
+- It's minor. Nothing is lost, and the file would have to be copied to such a disk after the kill.
+
+### For the owner to decide
+I saw each of these.
+1. **An import that's cut short is acknowledged, with half a text.** I killed the query in
+   README.md's recipe for copying an index. The import added 13,083 of 100,000 cues and exited
+   with 0. The last one read `Do not o`, since a last line needs no line ending.
+2. **A revision's number can come twice, if a backup is put back.** A dry run of revision 2 said
+   `remove 0`. I restored revision 1 and shifted it. Then `recut --if-revision 2` was accepted, and
+   removed the only cue.
+3. **A change follows a file that's renamed.** While a shift waited for the lock, I ran
+   `mv -b new film`. The shift was acknowledged, but it's in the backup `film~`, and not in `film`.
+4. **A damaged page can't be dropped.** Both `remove` and `recut` stop at it with 3, and the error
+   doesn't say which times it holds. To save the other cues, one has to find by trial the periods
+   that `query` still answers.
+5. **A long wait for the lock gives odd advice** on standard error, which README.md doesn't mention.
+   It says to "end the run that has it", which may be another editor's, and speaks of WASI.
+
+### What I tried
+- 3,000 power cuts, in runs of 50 on one file. I recorded the built program's writes and syncs, and
+  dropped, tore or garbled what wasn't synced. Each file passed `check`, with every change whole or
+  absent, and no acknowledged one lost. In 16, a second cut took back a commit that was being
+  finished, as NOTES.md allows. No real power was cut.
+- Injected faults: a reader who may not write, failed reads of the file and of standard input, no
+  locks, and a kill at each step of `init`. Also a limit on file size, eight `init`s at once, and an
+  acknowledgment into a closed pipe.
+- 5,000 shifts, recuts and removals on one tall tree of 40,000 cues, against a model. None wrote
+  over 17 pages, and the file grew by 27%.
+- A million cues in six awkward orders, and texts of two million escapes. No command took 1 s.
+- Odd ids, revisions, offsets, line endings and misplaced options. Files named like commands, or
+  with 255 bytes, or not in UTF-8. Chains of links, linked folders and a deleted working folder.
+
+I didn't try a real player.
