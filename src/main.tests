@@ -544,3 +544,26 @@ test "a check that finds other damage doesn't say that a change will mend it" wi
     expect run_command("film check") == failure(3, "film is damaged: page 1 has a bad checksum")
   })
 }
+
+// ## Files that aren't indexes
+
+const not_an_index = "it isn't a cue index, or both its headers are lost"
+
+// This is laid out as `tar cf film.tar notes film script` does it, for 3,000 zeros of notes.
+fn archive_of(film: [u8]) -> List<u8> {
+  notes = "notes".pad_end(512, '\0') + "\0".repeat(3072)
+  concat([notes, "film".pad_end(512, '\0'), film, "script".pad_end(512, '\0'), "1\n".repeat(9000)])
+}
+
+test "an archive that holds an index 4,096 bytes in is refused, and left as it is" with scenarios {
+  with_empty_film(() => {
+    if each(true, false) { _ = output_of("film add 1 2 x") }
+    archive = archive_of(film_bytes())
+    write_file("film.tar", archive)
+    command = each("shift 0 end 1", "shift 0 end 1 --if-revision 9", "add 1 2 y", "status")
+    result = run_command("film.tar {command}")
+    expect read_file_bytes("film.tar")?.size == archive.size
+    expect read_file_bytes("film.tar") == archive
+    expect result == failure(3, "film.tar is damaged: {not_an_index}")
+  })
+}
