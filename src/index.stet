@@ -1,6 +1,7 @@
 // The storage engine's interface: a file of cues that can be changed and queried.
 part rules
 
+import io
 import ./audit
 import ./edits { EditList }
 import ./fields { PageNumber, damaged, int_size }
@@ -208,6 +209,11 @@ pub fn apply(path: Path, take request: Request, if_revision: Size? = none) -> Ac
   }
 
   claim if fails WrongRevision | tree.NoSuchCue | tree.OutOfTime { Transaction.commit never called }
+
+  // The file may be someone else's, so a refused change neither cuts it nor writes a page.
+  claim if fails WrongRevision | tree.NoSuchCue | tree.OutOfTime {
+    Transaction.write_to never called and io.File.resize never called
+  }
 
   // The revision that's committed has the last one's cues, changed just as the request says.
   claim before pager.publish(_, next) {

@@ -431,3 +431,71 @@ test "once a retry has been refused, power cuts don't take back the first try" {
     expect query("film", times.all_time).map(cue => cue.period.start) == [5]
   }
 }
+
+// ## Files that aren't indexes
+
+type Past = new | one_cue | emptied | tall
+
+fn index_bytes(past: Past) -> List<u8> {
+  var model = new_model(), rng = random.new(9)
+  if past != :new {
+    model.add(random_cues(edit rng, if past == :tall { 60 } else { 1 }, 1000))
+  }
+
+  if past == :emptied { model.remove(1) }
+  if past == :tall { model.shift(300, 700, 150) }
+  Fs.files["film"]
+}
+
+// A long text is written before the cue's place is looked for.
+fn long_cue() -> NewCue { NewCue { period: times.all_time, text: "x".repeat(2000) } }
+
+// Each has the revision that it names. Some are refused whatever the index holds.
+fn all_kinds_of_request() -> List<(Request, Size?)> {
+  [
+    (:add([]), none),
+    (:add([long_cue()]), none),
+    (:add([long_cue()]), 99),
+    (:remove(1), none),
+    (:remove(99), none),
+    (:shift(times.all_time, 1), none),
+    (:shift(times.all_time, -5000), none),
+    (:recut(EditList.of([stretch(0, 500, 1)])), none),
+    (:recut(EditList.of([stretch(0, 5000, times.max_time)])), none),
+  ]
+}
+
+test "a change that fails never harms a file that has an index somewhere in it" {
+  set_time_limit(120s)
+  (past, at, lost_header) = (each(Past.all), each(0, 512, 4096, 8192), each(none, 0, 4096))
+  var inner = index_bytes(past)
+  if lost_header is some(offset) { inner[offset..][..512].fill(0) }
+  outer = concat([List.filled(at, each(u8(0), 'a')), inner, "someone's words\n".repeat(1000)])
+
+  for (request, if_revision) in all_kinds_of_request() {
+    Fs.files["film"] = outer
+    _ = apply("film", request, if_revision) catch _ {
+      expect Fs.files["film"].size == outer.size
+      expect Fs.files["film"] == outer
+      continue
+    }
+
+    // These two look just like an index after a crash.
+    has_no_cues = past is :new | :emptied
+    expect at == 0 or (at == 4096 and lost_header == 4096 and has_no_cues)
+  }
+}
+
+test "an index recovers from a lost block of its header, with pages left over after its end" {
+  var contents = index_bytes(each(Past.all))
+  before = query("film", times.all_time)
+  size = contents.size
+  contents[each(0, 4096)..][..each(512, 4096)].fill(each(u8(0), 'a'))
+  Fs.files["film"] = contents + List.filled(each(100, 8192), u8('b'))
+  expect query("film", times.all_time) == before
+
+  _ = apply("film", each(Request.add([]), Request.add([long_cue()])))
+  after = check("film")
+  expect not after.has_damaged_header and after.cue_count >= before.size
+  expect size <= Fs.files["film"].size == 8192 + after.page_count * 512
+}
