@@ -28,6 +28,8 @@
 12. The times in SubRip output are right to the millisecond.
 13. Asking for SubRip changes no cue and makes no revision.
 14. Each cue is just one block of SubRip, whatever its text.
+15. A command that's refused, or finds damage, never harms a file that isn't an index. README.md says
+    which files count as one.
 
 ## Other rules
 ### Settled by the owner
@@ -73,7 +75,8 @@
 - The revision that a refused change reports is as safe as one that was acknowledged.
 - A file that's shorter than its header says can't be changed, and fails `check`. A query still
   answers if the pages that it needs are there, and it has no commit to finish.
-- Freed pages are reused, but the file doesn't shrink.
+- Freed pages are reused, but the file doesn't shrink. What a killed change left after the last page
+  stays until a change goes ahead.
 - If one copy of the header is damaged, the other is used, and only `check` warns. Two whole copies
   that differ give no warning, and nor does a check that finds other damage. The warning has FILE
   byte for byte, where an error would escape its control characters.

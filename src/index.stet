@@ -110,7 +110,7 @@ fn status_of(snapshot: Snapshot) -> Status {
     revision: snapshot.header.revision,
     cue_count,
     page_count: snapshot.header.page_count,
-    has_damaged_header: snapshot.has_damaged_header,
+    has_damaged_header: snapshot.has_damaged_header(),
   }
 }
 
@@ -236,6 +236,9 @@ pub fn apply(path: Path, take request: Request, if_revision: Size? = none) -> Ac
   var change = pager.begin(path)
   check_revision(change.base.header.revision, if_revision)
   var contents = decode_contents(change.base.header.root)
+
+  // A header whose pages aren't there is found out before anything is written, even a long text.
+  contents.tree.check_root(change.base)
 
   // These steps tie the two headers to the contents, which keeps the proof short.
   spec base = change.base.header

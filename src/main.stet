@@ -26,7 +26,7 @@ claim before io.File.write_at(_, _, _) { io.File.lock(shared: false) returned _ 
 claim never uses io.File.unlock
 
 // The file is only changed by way of functions whose claims say where they may write.
-claim never uses io.File.resize except [pager.recover]
+claim never uses io.File.resize except [pager.Transaction.cut_tail]
 
 claim never uses files except [
   files.read,

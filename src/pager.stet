@@ -26,11 +26,9 @@ const first_page_offset = 8192
 pub data InDoubt { cause: io.Error }
 
 // One revision of the file, which stays as it is until this is dropped.
-pub type Snapshot {
-  file: io.File,
-  pub readonly header: Header,
-  pub readonly has_damaged_header: Bool,  // only one of the two copies is whole
-}
+pub type Snapshot { file: io.File, pub readonly header: Header, damaged_copy: HeaderCopy? }
+
+pub fn Snapshot.has_damaged_header(self) -> Bool { @damaged_copy is not none }
 
 // A change in progress. Dropping it without a commit leaves the revision as it was.
 pub type Transaction {
@@ -127,7 +125,11 @@ pub fn open(path: Path) -> Snapshot {
     file.sync() catch io.Error { reason: :invalid, .. } {}
   }
 
-  Snapshot { file, header: current, has_damaged_header: primary is none or mirror is none }
+  Snapshot { file, header: current, damaged_copy: find_damaged_copy(primary, mirror) }
+}
+
+fn find_damaged_copy(primary: Header?, mirror: Header?) -> HeaderCopy? {
+  if primary is none { :primary } else if mirror is none { :mirror } else { none }
 }
 
 fn is_half_committed(primary: Header?, mirror: Header?) -> Bool {
@@ -177,7 +179,7 @@ fn through_links(path: Path) -> Path {
   file_details.resolve_link(path) catch io.Error { reason: :denied, .. } { path }
 }
 
-// Takes the file for itself, and tidies up after any change that was cut short.
+// Takes the file for itself, and finishes any commit that was cut short.
 fn recover(take file: io.File) -> Snapshot {
   claim before read_headers(read) { io.File.lock(read, shared: false) returned _ }
   claim if succeeds {
@@ -201,51 +203,75 @@ fn recover(take file: io.File) -> Snapshot {
     }
   }
 
+  // A commit relies on this, to keep the same rule.
+  claim if succeeds and result.damaged_copy == :mirror {
+    last read_headers returned (primary, _) and primary == result.header
+  }
+
   // What's read may only be in the system's cache. If the primary were ever made to match the
   // mirror, two equal copies wouldn't show which of them is safe to write over.
   claim before write_header(_, place, written) {
     any read_headers(_) returned (_, mirror) { place == :mirror or mirror != written }
   }
 
-  // A file whose end is missing isn't touched, and no page is ever cut off.
+  // A file whose end is missing isn't touched.
   claim before write_header(_, _, written) {
     any io.File.size(_) returned size { size >= end_of_pages(written) }
   }
 
-  claim before io.File.resize(_, size) {
-    last read_headers returned (primary, mirror)
-      and newer(primary, mirror) is some(latest)
-      and size == end_of_pages(latest)
-      and any io.File.size(_) returned had { had >= size }
+  claim if succeeds {
+    any io.File.size(_) returned size { size >= end_of_pages(result.header) }
   }
 
   file.lock()
   (primary, mirror) = read_headers(file)
   current = newer(primary, mirror) else fail no_header()
   fail_if_short(file, current)
+  var damaged_copy = find_damaged_copy(primary, mirror)
+
+  // A crash never leaves both a torn mirror and a tail. What's in the mirror's place may be someone
+  // else's, so it's left for a commit to mend.
+  is_suspect = mirror is none and has_tail(file, current)
 
   // What was just read may only be in the system's cache, even after a later sync, if an earlier
   // one failed. The primary has to be on the disk before the last revision's pages are reused,
   // which it is if anyone got as far as the mirror. The mirror has to be there before the primary
   // is next written, and before a caller is told of this revision. If the mirror is the only good
   // copy, neither is touched, and the next commit mends the primary.
-  if primary == current {
+  if primary == current and not is_suspect {
     if mirror is not none and mirror != current {
       write_header(file, :primary, current)
       file.sync()
     }
 
     write_header(file, :mirror, current)
+    damaged_copy = none
   }
 
-  if file.size() > size_needed(current) { file.resize(size_needed(current)) }
   file.sync()
+  Snapshot { file, header: current, damaged_copy }
+}
 
-  // If it was the mirror that was damaged, that has just been mended.
-  Snapshot { file, header: current, has_damaged_header: primary is none }
+// Cuts off what an unfinished change left after the last page. Those bytes could also be someone
+// else's, in a file that only looks like an index. So this waits until the change has its first
+// thing to write, when it can no longer be refused.
+fn Transaction.cut_tail(self) {
+  // No page is ever cut off.
+  claim before io.File.resize(_, size) {
+    size == end_of_pages(@base.header)
+      and @pages_written <= 0
+      and any io.File.size(_) returned had { had >= size }
+  }
+
+  if @pages_written == 0 and has_tail(@base.file, @base.header) {
+    @base.file.resize(size_needed(@base.header))
+    @base.file.sync()
+  }
 }
 
 fn size_needed(revision: Header) -> Int { page_offset(revision.page_size, revision.page_count + 1) }
+
+fn has_tail(file: io.File, revision: Header) -> Bool { file.size() > size_needed(revision) }
 
 fn fail_if_short(file: io.File, revision: Header) {
   if file.size() < size_needed(revision) { fail damaged("its end is missing") }
@@ -258,11 +284,16 @@ fn no_header() -> fields.Damaged {
 }
 
 fn read_headers(file: io.File) -> (Header?, Header?) {
-  (read_header(file, :primary), read_header(file, :mirror))
+  primary = read_header(file, HeaderCopy.primary.offset)
+
+  // No page looks like a header. So this is another file, such as an archive, with an index one
+  // block into it, whose primary would pass for a mirror.
+  if primary is none and read_header(file, first_page_offset) is not none { fail no_header() }
+  (primary, read_header(file, HeaderCopy.mirror.offset))
 }
 
-fn read_header(file: io.File, place: HeaderCopy) -> Header? {
-  header.decode(try file.read_exact(place.offset, header_size))
+fn read_header(file: io.File, offset: Int) -> Header? {
+  header.decode(try file.read_exact(offset, header_size))
 }
 
 fn write_header(file: io.File, place: HeaderCopy, contents: Header) {
@@ -340,6 +371,7 @@ pub fn Transaction.write(edit self, take contents: List<u8>) -> PageRef {
   }
 
   number = @allocate()
+  @cut_tail()
   @write_to(number, contents)
 }
 
@@ -460,10 +492,17 @@ pub fn Transaction.commit(take self, root: Root) -> Receipt {
     }
   }
 
+  claim before write_header(_, place, written) {
+    if written.revision <= (old self).base.header.revision {
+      place == :mirror and (old self).base.damaged_copy == :mirror
+    }
+  }
+
   claim if succeeds { publish returned _ }
   claim if succeeds { result.revision == (old self).base.header.revision + 1 }
   claim if fails and publish called { fails InDoubt }
 
+  @cut_tail()
   free_list = @write_free_list()
   next = Header {
     ..@base.header,
@@ -473,6 +512,8 @@ pub fn Transaction.commit(take self, root: Root) -> Receipt {
     root,
   }
 
+  // The primary is about to be written over, so it mustn't be the only copy.
+  if @base.damaged_copy == :mirror { write_header(@base.file, :mirror, @base.header) }
   @base.file.sync()
   publish(@base.file, next) catch cause { fail InDoubt { cause } }
   Receipt { revision: next.revision, pages_written: @pages_written }

@@ -55,7 +55,7 @@ test "a change that isn't committed leaves no trace" {
   _ = take change
   expect load() == "one"
 
-  _ = begin("file")
+  _ = begin("file").commit([])
   expect io.read("file").size == size
 }
 
@@ -114,7 +114,7 @@ test "a free page's number reads back, unless it isn't in the file" {
   largest = Snapshot {
     file: io.open("file"),
     header: Header { ..change.base.header, page_count: 0xffff_ffff },
-    has_damaged_header: false,
+    damaged_copy: none,
   }
 
   expect largest.read_free_list(page) == FreeListPage { free: numbers, next: none }
@@ -332,6 +332,19 @@ test "a kill and a power cut after a torn primary don't cost the other copy too"
   }
 }
 
+test "a power cut leaves a whole header, even if the mirror was damaged and there was a tail" {
+  start_with("one")
+  flip_bit(HeaderCopy.mirror.offset + 20)
+  Fs.files["file"].extend("left over")
+  io.sync("file")
+  Disk.garbles_torn_writes = true
+  Disk.power_loss_after = each(0..12)
+  var possible: List<Text> = ["two"]
+  save("two") catch _ { possible = ["one", "two"] }
+  Disk.restart(each(0..20))
+  expect possible.has(load())
+}
+
 // ## Any run of faults
 
 // A disk on which nothing is running, and the last revision that a caller was told is saved.
@@ -426,7 +439,7 @@ fn Aftermath.expect_promise_kept(self) {
     snapshot = open("file")
     expect snapshot.header.revision >= @promised
     expect word_in(snapshot) == "{snapshot.header.revision}"
-    expect snapshot.has_damaged_header == @headers().contains("torn")
+    expect snapshot.has_damaged_header() == @headers().contains("torn")
   }
 }
 

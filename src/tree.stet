@@ -19,6 +19,10 @@ pub data Tree { root: Branch? = none }
 
 pub fn Tree.count(self) -> Size { @root?.span.count else 0 }
 
+pub fn Tree.check_root(self, snapshot: Snapshot) {
+  if @root is some(root) { _ = branches.children(snapshot, root) }
+}
+
 pub spec fn Tree.as_run(self) -> [Piece] { builder.as_run(@root) }
 
 // How many times the tree holds a cue, with every pending shift applied.
