@@ -567,3 +567,19 @@ test "an archive that holds an index 4,096 bytes in is refused, and left as it i
     expect result == failure(3, "film.tar is damaged: {not_an_index}")
   })
 }
+
+// ## Input that's cut short
+
+fn cut_short(line_number: Int) -> CommandResult {
+  failure(2, "line {line_number}: its line ending is missing, so the input may have been cut short")
+}
+
+test "half a text isn't imported, and half a time isn't used in a recut" with scenarios {
+  with_three_cues(() => {
+    before = film_bytes()
+    expect run_command("film import", input: "1\t2\tStop.\n3\t4\tDo not o") == cut_short(2)
+    expect run_command("film recut", input: "0\t2\t0\n3\tend\t10") == cut_short(2)
+    expect run_command("film recut --dry-run", input: "0\t2\t0\r\n\r\n3\tend\t100") == cut_short(3)
+    expect film_bytes() == before
+  })
+}
