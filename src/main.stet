@@ -20,6 +20,9 @@ claim before acknowledge(_) { pager.Transaction.commit returned _ }
 // Output is only written by calls that fail if it's lost. `cli.read` is told not to print.
 claim never uses Stdout except [io.with_stdout, io.write_stdout, report_usage, cli.read]
 
+// Input is only read by the function that notices if it's cut short.
+claim never uses Stdin except [each_input_line]
+
 // The file is only used under its lock, and only changed by whoever has that to itself.
 claim before io.File.read_exact(_, _, _) { io.File.lock returned _ }
 claim before io.File.write_at(_, _, _) { io.File.lock(shared: false) returned _ }

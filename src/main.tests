@@ -583,3 +583,27 @@ test "half a text isn't imported, and half a time isn't used in a recut" with sc
     expect film_bytes() == before
   })
 }
+
+const whole_cues = "\u{feff}1\t2\tOlá\r\n\r\n3\t45\ta\\nb\n\n"
+const whole_edits = "\u{feff}0\t25\t0\r\n\r\n30\tend\t100\n\n"
+
+test "wherever input is cut, it's refused unless that's just after a line ending" with scenarios {
+  set_time_limit(120s)
+  (command, whole) = each(
+    ("film import", whole_cues),
+    ("film recut", whole_edits),
+    ("film recut --dry-run", whole_edits),
+  )
+  with_three_cues(() => {
+    for size in 1..=whole.size {
+      (input, before) = (whole.bytes[..size], film_bytes())
+      if input.ends_with("\n") {
+        _ = output_of(command, input)
+      } else {
+        expect run_command(command, input: input)
+          == cut_short(1 + input.count(byte => byte == '\n'))
+        expect film_bytes() == before
+      }
+    }
+  })
+}
