@@ -65,6 +65,8 @@
 - An edit list is judged before the file is opened. Its first malformed line is reported ahead of
   any overlap, and an overlap in the old film ahead of one in the new. Empty lines are counted.
 - A comma may stand for a time's decimal point. An import skips empty lines, and accepts CR LF.
+- A byte order mark at the start of the input is skipped. If it's all that there is, it counts as a
+  line with no ending. A missing ending is reported ahead of anything else that's wrong in its line.
 - FILE is a regular file, or a link to one. A pipe, a socket or a device is refused with 3, without
   waiting for it.
 - A command waits for as long as another has the file locked. Queries share the lock.

@@ -1,6 +1,7 @@
 // The command that drives the storage engine.
 import cli
 import io
+import streams
 import system
 import unix { Stderr }
 import ./edits { EditList, Stretch }
@@ -160,15 +161,35 @@ fn as_typed(argument: cli.AnyText) -> Text {
     else fail BadInput { problem: "the text isn't UTF-8" }
 }
 
-// Passes on each line that isn't empty, with its number.
+const byte_order_mark = "\u{feff}"
+
+// Passes on each line that isn't empty, with its number. A pipe ends in the same way whether its
+// writer finished or died, so a line only counts as whole if it has its ending.
 fn each_input_line(handle: fn([u8], Int) fails BadInput) {
-  var line_number = 0
-  io.each_stdin_line(line => {
-    line_number += 1
-    if not line.is_empty() { handle(line, line_number) }
-  }) catch BadInput(e) {
-    fail BadInput { problem: "line {line_number}: {e.problem}" }
+  var input = streams.LineReader.new(system.no_limit)
+  while next_line(edit input) {
+    if not input.line_with_ending().ends_with("\n") {
+      fail bad_line(
+        input.number,
+        "its line ending is missing, so the input may have been cut short",
+      )
+    }
+
+    unmarked = if input.number == 1 { input.line().strip_prefix(byte_order_mark) } else { none }
+    line = unmarked else input.line()
+    if line.is_empty() { continue }
+    handle(line, input.number) catch e { fail bad_line(input.number, e.problem) }
   }
+}
+
+fn next_line(edit input: streams.LineReader) -> Bool {
+  input.next(() => io.read_stdin_chunk()) catch streams.LineTooLong(_) {
+    panic("a line may have any length")
+  }
+}
+
+fn bad_line(number: Int, problem: Str) -> BadInput {
+  BadInput { problem: "line {number}: {problem}" }
 }
 
 fn read_cues() -> List<NewCue> {

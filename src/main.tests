@@ -174,7 +174,7 @@ test "a cue can't last until the word end, and so block a shift" with scenarios 
 
 test "an import numbers its cues in the order of their lines" with scenarios {
   with_empty_film(() => {
-    expect output_of("film import", "5\t6\ttwo\\nlines\r\n\n0:01,5\t2\t")
+    expect output_of("film import", "5\t6\ttwo\\nlines\r\n\n0:01,5\t2\t\n")
       == "revision 1: added cues 1 to 2, wrote 1 page\n"
     expect output_of("film query 0 end")
       == "2\t00:00:01.500\t00:00:02.000\t\n1\t00:00:05.000\t00:00:06.000\ttwo\\nlines\n"
@@ -340,7 +340,7 @@ test "a dry run lists what a recut would trim and remove, and changes nothing" w
       == failure(1, "the index is at revision 1, not 2")
     expect film_bytes() == before
 
-    _ = output_of("film recut", "0\t5\t0")
+    _ = output_of("film recut", "0\t5\t0\n")
     expect output_of("film recut --if-revision 2 --dry-run", reel_edits)
       == "revision 2: would keep 1 cue, trim 0, remove 0\n"
   })
@@ -350,14 +350,14 @@ const recut_commands: List<Text> = ["film recut", "film recut --dry-run"]
 
 test "a recut makes a revision and gives all three counts, whatever it changes" with scenarios {
   with_three_cues(() => {
-    expect output_of("film recut", "0\tend\t0")
+    expect output_of("film recut", "0\tend\t0\n")
       == "revision 4: kept 3 cues, trimmed 0, removed 0, wrote 2 pages\n"
-    expect output_of("film recut", "20.5\t21\t0")
+    expect output_of("film recut", "20.5\t21\t0\n")
       == "revision 5: kept 1 cue, trimmed 1, removed 2, wrote 2 pages\n"
     expect output_of("film query 0 end") == "2\t00:00:00.000\t00:00:00.500\tb\n"
-    expect output_of("film recut", "1\tend\t0")
+    expect output_of("film recut", "1\tend\t0\n")
       == "revision 6: kept 0 cues, trimmed 0, removed 1, wrote 1 page\n"
-    expect output_of("film recut", "1\tend\t0")
+    expect output_of("film recut", "1\tend\t0\n")
       == "revision 7: kept 0 cues, trimmed 0, removed 0, wrote 0 pages\n"
     expect output_of("film add 1 2 d").contains("added cue 4")
   })
@@ -370,16 +370,16 @@ test "a bad edit list exits with 2, and names its lines" with scenarios {
     for (list, problem) in [
       ("", "the edit list is empty"),
       ("\n", "the edit list is empty"),
-      ("0\t1\t0\n\n2\t3", "line 3: expected FROM, TO and AT, with tabs between them"),
-      ("0\t1\t0\t", "line 1: expected FROM, TO and AT, with tabs between them"),
-      ("2\t2\t0", "line 1: 2 isn't after 2"),
-      ("end\tend\t0", `line 1: "end" isn't a time like 1:02:03.456`),
-      ("0\t1\tend", `line 1: "end" isn't a time like 1:02:03.456`),
-      ("0\t1\t-1", `line 1: "-1" isn't a time like 1:02:03.456`),
-      ("5\t9\t5\n0\t6\t0", "line 1 and line 2 overlap in the old film"),
+      ("0\t1\t0\n\n2\t3\n", "line 3: expected FROM, TO and AT, with tabs between them"),
+      ("0\t1\t0\t\n", "line 1: expected FROM, TO and AT, with tabs between them"),
+      ("2\t2\t0\n", "line 1: 2 isn't after 2"),
+      ("end\tend\t0\n", `line 1: "end" isn't a time like 1:02:03.456`),
+      ("0\t1\tend\n", `line 1: "end" isn't a time like 1:02:03.456`),
+      ("0\t1\t-1\n", `line 1: "-1" isn't a time like 1:02:03.456`),
+      ("5\t9\t5\n0\t6\t0\n", "line 1 and line 2 overlap in the old film"),
       ("0\t0:20\t0\n\n0:30\tend\t0:19.999\n", "line 1 and line 3 overlap in the new film"),
-      ("0\t5\t0\n5\t9\t5\n20\t21\t7", "line 2 and line 3 overlap in the new film"),
-      ("9\tend\t0\n0\t1\t999999999999999", "line 1 and line 2 overlap in the new film"),
+      ("0\t5\t0\n5\t9\t5\n20\t21\t7\n", "line 2 and line 3 overlap in the new film"),
+      ("9\tend\t0\n0\t1\t999999999999999\n", "line 1 and line 2 overlap in the new film"),
     ] {
       expect run_command(command, input: list) == failure(2, problem)
     }
@@ -391,12 +391,12 @@ test "a bad edit list exits with 2, and names its lines" with scenarios {
 test "a recut is refused just if a kept cue would end past the last time" with scenarios {
   with_three_cues(() => {
     before = film_bytes()
-    expect run_command(each(recut_commands), input: "0\t15\t0\n30\t31\t999999999999999.001")
+    expect run_command(each(recut_commands), input: "0\t15\t0\n30\t31\t999999999999999.001\n")
       == failure(1, "a cue would move before zero, or past the last time")
     expect film_bytes() == before
 
     // A cue fits once it's trimmed, and a stretch needn't fit if its cues do.
-    list = each("30\t31\t999999999999999", "31\tend\t999999999999999")
+    list = each("30\t31\t999999999999999\n", "31\tend\t999999999999999\n")
     expect output_of("film recut", list).contains("kept 1 cue, trimmed 1, removed 2")
     expect output_of("film query 0 end") == "3\t277777777777:46:39.000\t277777777777:46:40.000\tc\n"
   })
@@ -605,5 +605,12 @@ test "wherever input is cut, it's refused unless that's just after a line ending
         expect film_bytes() == before
       }
     }
+  })
+}
+
+test "a bad line is reported ahead of a later one that's cut short" with scenarios {
+  with_empty_film(() => {
+    expect run_command(each("film import", "film recut"), input: "2\t1\t0\n3")
+      == failure(2, "line 1: 1 isn't after 2")
   })
 }
