@@ -475,6 +475,24 @@ test "SubRip is right to the last millisecond that there is" with scenarios {
   })
 }
 
+test "in SubRip, a text can't pass for another cue" with scenarios {
+  forged = `x\n9\n00:00:07,000 --> 00:00:08,000\ny`
+  signs = `EXIT -->\nGates ---> 4-->6`
+  with_empty_film(() => {
+    _ = output_of("film import", "1\t2\t{forged}\n3\t4\tDo not open.\n5\t6\t{signs}\r\n")
+    expect output_of("film query 0 end --srt")
+      == "1\n00:00:01,000 --> 00:00:02,000\nx\n9\n00:00:07,000 -- > 00:00:08,000\ny\n\n"
+        + "2\n00:00:03,000 --> 00:00:04,000\nDo not open.\n\n"
+        + "3\n00:00:05,000 --> 00:00:06,000\nEXIT -->\nGates --- > 4-- >6\n\n"
+
+    _ = output_of("film recut --if-revision 1", "0\t2\t0\n3\tend\t100\n")
+    expect output_of("film query 0 end")
+      == "1\t00:00:01.000\t00:00:02.000\t{forged}\n"
+        + "2\t00:01:40.000\t00:01:41.000\tDo not open.\n"
+        + "3\t00:01:42.000\t00:01:43.000\t{signs}\n"
+  })
+}
+
 test "the help shows --srt" with scenarios {
   with_empty_film(() => {
     expect output_of(each("--help", "film query --help")).contains("--srt")
