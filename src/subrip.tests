@@ -61,3 +61,35 @@ test "a player finds each cue's times and words, and no other cue" (
     expect shown.words().list() == cue.text.words().list()
   }
 }
+
+const forging_parts: List<Text> = [
+  "\n",
+  "\r",
+  " ",
+  "-",
+  ">",
+  "-->",
+  "0",
+  "9",
+  "x",
+  "00:00:07,000",
+  heading,
+]
+
+// The most lenient player starts a cue at any line that has an arrow and a digit.
+test "the only lines of times are the cues' own" (drawn: List<(Period, List<u8>)>) {
+  cues = drawn.map(((period, picks)) => {
+    FoundCue { id: 7, period, text: picks.map(n => forging_parts[n % forging_parts.size]).join("") }
+  })
+
+  found = format(cues).lines().filter(line => {
+    line.contains("-->") and "0123456789".bytes.any(digit => line.bytes.has(digit))
+  })
+
+  expect found.size == cues.size
+  for at, cue in cues {
+    expect found[at].cut_text(" --> ") is (start, some(end))
+      and times.parse_time(start) == cue.period.start
+      and times.parse_time(end) == cue.period.end
+  }
+}
