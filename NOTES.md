@@ -5,9 +5,6 @@
   cue, so a player would lose the rest of the text or take it for another cue. I leave out lines
   that are empty or only ASCII whitespace. A line with a no-break space stays, and can serve as a
   gap.
-- Should `--srt` alter a text's line that looks like SubRip's line of times? A lenient player may
-  start a cue there, even with no blank line before it. The ticket says that there are no escapes,
-  so it passes through.
 
 ## Rules that must always hold
 1. A query lists exactly the cues that overlap its period, at their times after every change so far.
@@ -30,6 +27,7 @@
 14. Each cue is just one block of SubRip, whatever its text.
 15. A command that's refused, or finds damage, never harms a file that isn't an index. README.md says
     which files count as one.
+16. The only lines of times in SubRip output are the cues' own, one for each.
 
 ## Other rules
 ### Settled by the owner

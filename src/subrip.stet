@@ -24,7 +24,15 @@ fn block(number: Int, cue: FoundCue) -> Text {
 fn shown_text(text: Str) -> Text {
   claim result == lines_of(text).join("\n")
 
-  text.replace("\r", "\n").split('\n').filter(line => not line.trim().is_empty()).join("\n")
+  unified = text.replace("\r", "\n")
+  unified.split('\n').filter(line => not line.trim().is_empty()).map(shown_line).join("\n")
+}
+
+// Some players start a cue at any line of times, even with no blank line before it.
+fn shown_line(line: Str) -> Text {
+  claim result == line_of(line)
+
+  if line.bytes.any(byte => byte.is_digit()) { line.replace("-->", "-- >") } else { line }
 }
 
 // ## The terms that the claims use
@@ -40,7 +48,11 @@ spec fn block_of(number: Int, cue: FoundCue) -> [u8] {
 }
 
 spec fn lines_of(text: Str) -> [[u8]] {
-  text.replace("\r", "\n").parts('\n').filter(line => line.trim().size > 0)
+  text.replace("\r", "\n").parts('\n').filter(line => line.trim().size > 0).map(line_of)
+}
+
+spec fn line_of(line: [u8]) -> [u8] {
+  if any byte in line { '0' <= byte <= '9' } { line.replace("-->", "-- >") } else { line }
 }
 
 spec fn timestamp(time: Time) -> [u8] {
@@ -74,4 +86,30 @@ pub proof fn timestamp_is_exact(time: Time) {
   number_reads_back(seconds % 3600 / 60, 2)
   number_reads_back(seconds % 60, 2)
   number_reads_back(time % 1000, 3)
+}
+
+// No line of a text comes out with both an arrow and a digit, as a line of times has.
+pub proof fn no_text_passes_for_times(line: [u8]) {
+  claim not line_of(line).contains("-->")
+    or every byte in line_of(line) { not ('0' <= byte <= '9') }
+
+  no_arrow_is_left(line)
+}
+
+proof fn no_arrow_is_left(line: [u8]) {
+  decreases line.size
+  claim not line.replace("-->", "-- >").contains("-->")
+
+  if line.find_bytes("-->") is some(at) {
+    no_arrow_is_left(line[at + 3..])
+    spec rest = line[at + 3..].replace("-->", "-- >")
+    spec whole = line[..at] + "-- >" + rest
+    prove line.replace("-->", "-- >") == whole
+    prove every from in 0..at { not appears_at(line, "-->", from) }
+    prove every from in 0..at { not appears_at(whole, "-->", from) }
+    prove every from in at..at + 4 { not appears_at(whole, "-->", from) }
+    prove every from in at + 4..whole.size + 1 { not appears_at(whole, "-->", from) } by {
+      prove not appears_at(rest, "-->", from - at - 4)
+    }
+  }
 }

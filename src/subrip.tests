@@ -15,6 +15,17 @@ test "a cue with nothing to show still has its block" {
   expect with_text(each("", " ", "\n", "\r\n\t")) == "{heading}\n\n"
 }
 
+test "an arrow is broken just in a line that has a digit from 0 to 9" {
+  (text, shown) = each(
+    ("0-->", "0-- >"),
+    ("--->>9 -->-->", "--- >>9 -- >-- >"),
+    ("1\r-->\r\n2 -->", "1\n-->\n2 -- >"),
+    ("/ --> : ٣ ３", "/ --> : ٣ ３"),
+    ("1 -> 2 --\n> 3", "1 -> 2 --\n> 3"),
+  )
+  expect with_text(text) == "{heading}{shown}\n\n"
+}
+
 test "all else in a text passes through" {
   text = each(" a\t\n\tb ", `C:\new {\an8}<i>&amp;`, "a\n\u{a0}\nb", "\u{feff}a", "2\na --> b")
   expect with_text(text) == "{heading}{text}\n\n"
@@ -57,8 +68,10 @@ test "a player finds each cue's times and words, and no other cue" (
     expect lines[1].cut_text(" --> ") is (start, some(end))
       and times.parse_time(start) == cue.period.start
       and times.parse_time(end) == cue.period.end
+
+    // Each arrow in these texts is in a line of times.
     shown = lines[2..].join("\n")
-    expect shown.words().list() == cue.text.words().list()
+    expect shown.words().list() == cue.text.replace("-->", "-- >").words().list()
   }
 }
 
