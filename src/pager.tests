@@ -280,6 +280,13 @@ test "a disk that has no sync can be read, even if the copies of the header diff
   expect load() == "two"
 }
 
+test "a killed change is shown on a disk that has no sync, even if it may be written" {
+  start_with("one")
+  save_until_primary("two")
+  Disk.sync_yielding.answer_next(:failed(:invalid))
+  expect load() == "two"
+}
+
 test "a reader whose sync fails shows nothing" {
   start_with("one")
   save_until_primary("two")
