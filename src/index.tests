@@ -432,6 +432,43 @@ test "once a retry has been refused, power cuts don't take back the first try" {
   }
 }
 
+// ## A disk that has no sync
+
+type Reading = query | status | check | dry_run
+
+fn Reading.answer(self) -> Text {
+  match self {
+    :query => "{query("film", times.all_time)}"
+    :status => "{status("film")}"
+    :check => "{check("film")}"
+    :dry_run => "{preview("film", EditList.of([stretch(0, 500, 0)]))}"
+  }
+}
+
+test "wherever a change was killed, a disk with no sync can be read, but not changed" {
+  set_time_limit(120s)
+  _ = index_bytes(:one_cue)
+  Disk.snapshot_at = each(0..10)
+  _ = apply("film", :shift(times.all_time, 5))
+
+  with Fs, Disk, FileInfo, FileControl = Disk.at_snapshot() {
+    if each(none, 20, 4116) is some(at) { Fs.files["film"][at] ^= 1 }
+    reading = each(Reading.all)
+    file_details.chmod("film", 0o444)
+    expected = reading.answer()
+    file_details.chmod("film", 0o644)
+
+    // Nothing reaches the disk, not even a second sync.
+    changes = Disk.changes_tried
+    Disk.sync_yielding.answer_next(:failed(:invalid))
+    expect reading.answer() == expected
+    expect Disk.changes_tried == changes
+
+    Disk.sync_yielding.answer_next(:failed(:invalid))
+    expect apply("film", :add([])) fails io.Error { reason: :invalid, .. }
+  }
+}
+
 // ## Files that aren't indexes
 
 type Past = new | one_cue | emptied | tall

@@ -108,6 +108,9 @@ pub fn open(path: Path) -> Snapshot {
     }
   }
 
+  // A reader never writes to a disk that it hasn't seen to have a sync.
+  claim before io.File.write_at(_, _, _) { io.File.sync returned _ }
+
   file = as_regular(io.open(path))
   file.lock(shared: true)
   (primary, mirror) = read_headers(file)
