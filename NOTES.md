@@ -71,7 +71,7 @@
 - A query doesn't show a change that a power cut could still take back, but for the two cases above.
   If it finds a commit that stopped between the header's two copies, it finishes that first, and so
   do `status`, `check` and a dry run. That's the only time that they write. A reader who may not
-  write the file only syncs it, and not even that on a disk that has no sync.
+  write the file only syncs it. On a disk that has no sync they just answer, and a change fails.
 - The revision that a refused change reports is as safe as one that was acknowledged.
 - A file that's shorter than its header says can't be changed, and fails `check`. A query still
   answers if the pages that it needs are there, and it has no commit to finish.

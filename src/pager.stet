@@ -116,19 +116,23 @@ pub fn open(path: Path) -> Snapshot {
   (primary, mirror) = read_headers(file)
   current = newer(primary, mirror) else fail no_header()
 
-  // A change was cut short. Don't show it while a power cut could still take it back. A sync won't
-  // save a header whose first sync failed, so a reader who may write finishes the commit.
-  if is_half_committed(primary, mirror) and open_if_writable(path) is some(writable) {
-    _ = take file
-    return recover(writable)
-  }
-
-  // A disk that has no sync, such as a DVD, has nothing to lose.
-  if primary != mirror {
-    file.sync() catch io.Error { reason: :invalid, .. } {}
+  // A change may have been cut short. Don't show it while a power cut could still take it back.
+  if primary != mirror and sync_if_possible(file) {
+    // A sync won't save a header whose first sync failed, so a reader who may write finishes the
+    // commit.
+    if is_half_committed(primary, mirror) and open_if_writable(path) is some(writable) {
+      _ = take file
+      return recover(writable)
+    }
   }
 
   Snapshot { file, header: current, damaged_copy: find_damaged_copy(primary, mirror) }
+}
+
+// Returns false if the disk has no sync. Nothing that a reader could do would make it safer.
+fn sync_if_possible(file: io.File) -> Bool {
+  file.sync() catch io.Error { reason: :invalid, .. } { return false }
+  true
 }
 
 fn find_damaged_copy(primary: Header?, mirror: Header?) -> HeaderCopy? {

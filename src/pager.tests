@@ -264,7 +264,7 @@ test "once a killed change has been shown, either copy of the header is enough t
   expect load() == "two"
 }
 
-// Such a disk is read-only, as a DVD or a squashfs image is.
+// Such a disk is often read-only, as a DVD or a squashfs image is.
 test "a disk that has no sync can be read, even if the copies of the header differ" {
   start_with("one")
   match each(0..3) {
