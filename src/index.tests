@@ -392,6 +392,16 @@ test "removing a cue writes few pages, even if ids are far from the order of the
   expect apply("film", :remove(last.id)).receipt.pages_written <= 11
 }
 
+test "removing a cue writes few pages, even if a recut gave every cue the same start" {
+  var model = new_model()
+  model.add(List.filled_by(3000, n => {
+    NewCue { period: Period { start: n % 100, end: 200 }, text: "x" }
+  }))
+
+  _ = pages_to_recut([stretch(100, 200, 0)])
+  expect apply("film", :remove(1500)).receipt.pages_written <= 11
+}
+
 test "a query reads only the pages on its way, and writes none" {
   create_long_film()
   _ = pages_to_shift(105_000, 145_000, 3)
