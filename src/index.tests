@@ -402,6 +402,34 @@ test "removing a cue writes few pages, even if a recut gave every cue the same s
   expect apply("film", :remove(1500)).receipt.pages_written <= 11
 }
 
+type StartCount = Int where 1 <= it <= 20
+
+// The cues are spread over 100 starts, which are then shifted onto a few. That mixes their ids.
+test "one cue is removed or added in few pages, however starts and ids fall" (
+  start_count: StartCount,
+  seed: u8,
+) {
+  set_time_limit(120s)
+  var model = new_model(), rng = random.new(seed)
+  model.add(List.filled_by(1000, _ => {
+    NewCue { period: Period { start: 100 + rng.below(100), end: 200 }, text: "x" }
+  }))
+
+  for start in 100..200 {
+    model.shift(start, start + 1, rng.below(start_count) - start)
+  }
+
+  for _ in 0..10 {
+    // The tree has at most five levels. Each may be rebalanced, and the free list takes a page.
+    cue = model.cues.swap_remove(rng.below(model.cues.size))
+    expect apply("film", :remove(cue.id)).receipt.pages_written <= 11
+    expect apply("film", :add([NewCue { period: cue.period, text: "" }])).receipt.pages_written
+      <= 11
+  }
+
+  expect check("film").cue_count == 1000
+}
+
 test "a query reads only the pages on its way, and writes none" {
   create_long_film()
   _ = pages_to_shift(105_000, 145_000, 3)
