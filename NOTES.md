@@ -28,6 +28,7 @@
 15. A command that's refused, or finds damage, never harms a file that isn't an index. README.md says
     which files count as one.
 16. The only lines of times in SubRip output are the cues' own, one for each.
+17. Removing a cue with a short text writes few pages, however many cues share its start.
 
 ## Other rules
 ### Settled by the owner

@@ -118,15 +118,74 @@ pub fn Tree.remove(edit self, edit change: Transaction, id: CueId) {
     same_pages(change, @as_run(), old change, (old self).as_run())
   }
 
-  // Ids aren't in order, so a search may try many branches. Knowing the start spares the cut from
-  // rewriting them all.
-  [cue] = @search(change.base, :with_id(id)) else fail NoSuchCue { id }
-  starts = Period { start: cue.period.start, end: cue.period.start + 1 }
-  whole = @take_apart(edit change)
-  Cut { selected, rest } = runs.cut(edit change, whole, Selection { starts, id })
-  if selected != [:cue(cue)] { panic("the cut must find just the cue that the search did") }
-  cue.text.release(edit change)
+  root = @root else fail NoSuchCue { id }
+  rest = without(edit change, :branch(root), id) else fail NoSuchCue { id }
   @root = builder.build(edit change, rest)
+}
+
+// What's left of a piece once a cue is taken out of it, or none if it doesn't hold that cue. Ids
+// aren't in order, so many branches may have to be read. Only those above the cue are taken apart.
+fn without(edit change: Transaction, piece: Piece, id: CueId) -> List<Piece>? {
+  claim every pages: Pages, cue: Entry {
+    if succeeds and pages.agree() {
+      pages.copies_in(result else [piece], cue)
+        == if cue.id == id { 0 } else { pages.copies(piece, cue) }
+    }
+  }
+
+  claim if succeeds { same_pages(change, result else [piece], old change, [piece]) }
+  claim if succeeds and result is some(rest) {
+    pieces.in_order(rest) and every each in rest { spans.encloses(piece.span(), each.span()) }
+  }
+
+  if not Filter.with_id(id).may_match(piece.span()) { return none }
+  match piece {
+    :cue(cue) => {
+      cue.text.release(edit change)
+      []
+    }
+    :branch(branch) => {
+      children = branches.children(change.base, branch)
+      spec all = children
+      prove every pages: Pages, number: PageNumber {
+        if pages.agree() {
+          pages.uses(:branch(branch), number)
+            == Int(branch.page.number == number) + pages.uses_in(all, number)
+        }
+      } by {
+        model.branch_uses_its_page(pages, branch, all, number)
+      }
+
+      var rest = List<Piece>(), is_found = false
+      for at, child in take children {
+        invariant is_found or rest == all[..at]
+        invariant same_pages(change, rest, old change, all[..at])
+        invariant every pages: Pages, cue: Entry {
+          if pages.agree() {
+            pages.copies_in(rest, cue)
+              == if cue.id == id { 0 } else { pages.copies_in(all[..at], cue) }
+          }
+        }
+
+        invariant pieces.in_order(rest)
+        invariant every each in rest { spans.encloses(branch.span, each.span()) }
+        invariant every each in rest {
+          every later in at..all.size { each.span().last_start <= all[later].span().first_start }
+        }
+
+        if without(edit change, child, id) is some(left) {
+          rest.append(left)
+          is_found = true
+        } else {
+          rest.push(child)
+        }
+      }
+
+      if not is_found { return none }
+      change.release(branch.page)
+      rest
+    }
+  }
 }
 
 // A shift would have moved a cue before zero, or past the last time.

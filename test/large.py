@@ -70,3 +70,13 @@ run("remove", COUNT // 2)
 del starts[COUNT // 2]
 query(0, start_of(100))
 assert f"{COUNT - 1} cues" in run("check")
+
+# A recut gives every cue the same start, and leaves the ids mixed all through the tree.
+os.remove("film")
+run("init")
+run("import", stdin="".join(f"{n % 1000}\t2000\tx\n" for n in range(COUNT)))
+run("recut", stdin="1000\tend\t0\n")
+for cue_id in [COUNT // 2, COUNT // 2 + 1, 1, COUNT]:
+    reply = run("remove", cue_id)
+    assert int(re.search(r"wrote (\d+)", reply)[1]) <= 30, reply
+assert f"{COUNT - 4} cues" in run("check")
