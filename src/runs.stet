@@ -3,13 +3,14 @@ import ./branches
 import ./model { Entry, Pages, same_cues, same_pages }
 import ./pager { Transaction }
 import ./pieces { Piece, cue_count, in_order }
-import ./spans { Selection, Share, Span }
-import ./times
+import ./spans { Share, Span }
+import ./times { Period }
 
 pub data Cut { selected: List<Piece>, rest: List<Piece> }
 
-// Divides a run in two. Only the branches that straddle an edge of the selection are taken apart.
-pub fn cut(edit change: Transaction, take run: List<Piece>, selection: Selection) -> Cut {
+// Divides a run in two, by whether its cues start in a period. Only the branches that straddle an
+// edge of the period are taken apart.
+pub fn cut(edit change: Transaction, take run: List<Piece>, starts: Period) -> Cut {
   proved require in_order(run)
   claim if succeeds {
     cue_count(result.selected) + cue_count(result.rest) == cue_count(old run)
@@ -17,18 +18,18 @@ pub fn cut(edit change: Transaction, take run: List<Piece>, selection: Selection
 
   claim if succeeds { in_order(result.selected) and in_order(result.rest) }
   claim if succeeds {
-    result.selected.all(piece => selection.share_of(piece.span()) == :all)
+    result.selected.all(piece => piece.span().share_in(starts) == :all)
   }
 
   claim if succeeds {
-    result.rest.all(piece => selection.share_of(piece.span()) == :nothing)
+    result.rest.all(piece => piece.span().share_in(starts) == :nothing)
   }
 
-  // Each cue ends up on one side, and that's the side that the selection says.
+  // Each cue ends up on one side, and that's the side that its start says.
   claim every pages: Pages, cue: Entry {
     if succeeds and pages.agree() {
       copies = pages.copies_in(old run, cue)
-      is_selected = spans.selects(selection, cue.id, cue.start)
+      is_selected = spans.selects(starts, cue.start)
       pages.copies_in(result.selected, cue) == (if is_selected { copies } else { 0 })
         and pages.copies_in(result.rest, cue) == (if is_selected { 0 } else { copies })
     }
@@ -45,25 +46,23 @@ pub fn cut(edit change: Transaction, take run: List<Piece>, selection: Selection
     invariant same_cues(selected + rest + input.reversed, old run)
     invariant same_pages(change, selected + rest + input.reversed, old change, old run)
 
-    match selection.share_of(span) {
+    match span.share_in(starts) {
       :all => input.move_next(edit selected)
       :nothing => input.move_next(edit rest)
       :unknown => input.expand_next(edit change)
     }
   }
 
-  proof judged_with_its_run(selected, selection, :all)
-  proof judged_with_its_run(rest, selection, :nothing)
+  proof judged_with_its_run(selected, starts, :all)
+  proof judged_with_its_run(rest, starts, :nothing)
   Cut { selected, rest }
 }
 
-// If a selection says the same of every piece in a run, that's true of every cue beneath them.
-proof fn judged_with_its_run(run: [Piece], selection: Selection, share: Share) {
-  require share != :unknown, every piece in run { selection.share_of(piece.span()) == share }
+// If every piece in a run has the same share in a period, that's true of every cue beneath them.
+proof fn judged_with_its_run(run: [Piece], starts: Period, share: Share) {
+  require share != :unknown, every piece in run { piece.span().share_in(starts) == share }
   claim every pages: Pages, cue: Entry {
-    if spans.selects(selection, cue.id, cue.start) != (share == :all) {
-      pages.copies_in(run, cue) == 0
-    }
+    if spans.selects(starts, cue.start) != (share == :all) { pages.copies_in(run, cue) == 0 }
   } by {
     // A piece is judged by its span, and holds no cue outside that.
     prove every piece in run { pages.copies(piece, cue) == 0 } by {

@@ -101,40 +101,25 @@ pub fn Filter.may_match(self, span: Span) -> Bool {
   }
 }
 
-// The cues that a change cuts out: those that start in a period, and if there's an id, have it.
-pub data Selection { starts: Period, id: CueId? = none }
-
-pub spec fn selects(selection: Selection, id: Int, start: Int) -> Bool {
-  selection.starts.start <= start < selection.starts.end
-    and (selection.id is none or selection.id is some(wanted) and wanted == id)
-}
+// A shift selects the cues that start in a period.
+pub spec fn selects(starts: Period, start: Int) -> Bool { starts.start <= start < starts.end }
 
 pub type Share = all | nothing | unknown
 
-// How many of a span's cues are selected. For the span of one cue, it's never unknown.
-pub fn Selection.share_of(self, span: Span) -> Share {
+// How many of a span's cues start in a period. For the span of one cue, it's never unknown.
+pub fn Span.share_in(self, starts: Period) -> Share {
   // No cue is moved or left behind by mistake along with its branch.
   claim every id: Int, start: Int, end: Int {
-    if covers(span, id, start, end) and result != :unknown {
-      selects(self, id, start) == (result == :all)
+    if covers(self, id, start, end) and result != :unknown {
+      selects(starts, start) == (result == :all)
     }
   }
 
-  if span.last_start < @starts.start or @starts.end <= span.first_start { return :nothing }
-  if @id is some(id) {
-    if id < span.lowest_id or span.highest_id < id { return :nothing }
-    if span.lowest_id != span.highest_id { return :unknown }
-  }
-
-  if @starts.has(span.first_start) and @starts.has(span.last_start) { :all } else { :unknown }
+  if @last_start < starts.start or starts.end <= @first_start { return :nothing }
+  if starts.has(@first_start) and starts.has(@last_start) { :all } else { :unknown }
 }
 
-pub proof fn one_cue_is_judged_exactly(
-  id: CueId,
-  cue: Period,
-  filter: Filter,
-  selection: Selection,
-) {
+pub proof fn one_cue_is_judged_exactly(id: CueId, cue: Period, filter: Filter, starts: Period) {
   claim filter.may_match(of_cue(id, cue)) == matches(filter, id, cue.start, cue.end)
-  claim selection.share_of(of_cue(id, cue)) != :unknown
+  claim of_cue(id, cue).share_in(starts) != :unknown
 }

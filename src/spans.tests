@@ -4,9 +4,7 @@ fn two_cues() -> Span {
     else panic("they're in order")
 }
 
-fn share(start: Time, end: Time, id: CueId? = none) -> Share {
-  Selection { starts: Period { start, end }, id }.share_of(two_cues())
-}
+fn share(start: Time, end: Time) -> Share { two_cues().share_in(Period { start, end }) }
 
 test "a span lasts as long as its longest cue" {
   expect Filter.overlapping(Period { start: 89, end: 95 }).may_match(two_cues())
@@ -20,7 +18,6 @@ test "a selection goes by starts, and leaves out its own end" {
   expect share(10, 21) == :all
   expect share(10, 20) == :unknown and share(11, 21) == :unknown
   expect share(0, 10) == :nothing and share(21, 100) == :nothing
-  expect share(10, 21, 2) == :unknown and share(10, 21, 3) == :nothing
 }
 
 test "a span can be shifted as far as the ends of time" {

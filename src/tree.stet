@@ -11,7 +11,7 @@ import ./pager { Snapshot, Transaction }
 import ./pieces { Branch, Cue, Piece }
 import ./plans { Counts, Plan }
 import ./runs { Cut }
-import ./spans { CueId, Filter, Selection }
+import ./spans { CueId, Filter }
 import ./times { Offset, Period }
 
 // The root is none if there are no cues.
@@ -219,7 +219,7 @@ pub fn Tree.shift(edit self, edit change: Transaction, starts: Period, offset: O
   }
 
   whole = @take_apart(edit change)
-  Cut { selected, rest } = runs.cut(edit change, whole, Selection { starts })
+  Cut { selected, rest } = runs.cut(edit change, whole, starts)
   count = selected.sum(piece => piece.span().count)
   spec unmoved = selected
   moved = pieces.all_shifted(selected, offset) else fail OutOfTime {}
