@@ -1,10 +1,7 @@
 # Notes
 
 ## Open questions about the spec
-- What should `--srt` do with a blank line in a text? SubRip has no escapes, and a blank line ends a
-  cue, so a player would lose the rest of the text or take it for another cue. I leave out lines
-  that are empty or only ASCII whitespace. A line with a no-break space stays, and can serve as a
-  gap.
+None.
 
 ## Rules that must always hold
 1. A query lists exactly the cues that overlap its period, at their times after every change so far.
@@ -49,6 +46,13 @@
   for each 1,020 that are freed.
 - A dry run may miss damage in pages that it doesn't read, which the recut then meets. Those are the
   free list, and the neighboring pages that a recut rebalances.
+- `--srt` leaves out a text's lines that are empty or have only spaces, tabs and form feeds, and no
+  others. A CR LF or a lone CR is a line break, and is written as LF. A cue whose text is empty or
+  all blank still has its numbered block, with one empty line as its text.
+- `--if-revision` vouches neither for the edit list, nor for a file that was put back from a backup.
+- A change goes to the file that it opened, even if that's renamed meanwhile.
+- Queries that keep coming may hold off a change. A long wait gives a notice on standard error.
+- No command drops a damaged page.
 
 ### The rest
 - Ids count up from 1. A cue keeps its id through shifts, and an id is never given out again.
@@ -85,5 +89,3 @@
   order of the times, it may read much of the file, though it still writes only a few pages.
 - A recut reads every page of what it removes, in order to free the pages of long texts. So damage
   there stops it with 3.
-- In SubRip output, a text's CR LF or lone CR is a line break, and is written as LF. A cue whose
-  text is empty or all blank still has its numbered block, with one empty line as its text.
