@@ -254,6 +254,10 @@ pub fn apply(path: Path, take request: Request, if_revision: Size? = none) -> Ac
 }
 
 fn Contents.carry_out(edit self, edit change: Transaction, take request: Request) -> Effect {
+  claim if fails tree.NoSuchCue | tree.OutOfTime {
+    Transaction.write_to never called and io.File.resize never called
+  }
+
   claim if succeeds { is_carried_out(old request, old self, self) }
   claim if succeeds {
     same_pages(change, @tree.as_run(), old change, (old @tree).as_run())
