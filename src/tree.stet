@@ -157,6 +157,7 @@ fn without(edit change: Transaction, piece: Piece, id: CueId) -> List<Piece>? {
       }
 
       var rest = List<Piece>(), is_found = false
+      rest.reserve(children.size)
       for at, child in take children {
         invariant is_found or rest == all[..at]
         invariant same_pages(change, rest, old change, all[..at])
