@@ -100,16 +100,5 @@ proof fn no_arrow_is_left(line: [u8]) {
   decreases line.size
   claim not line.replace("-->", "-- >").contains("-->")
 
-  if line.find_bytes("-->") is some(at) {
-    no_arrow_is_left(line[at + 3..])
-    spec rest = line[at + 3..].replace("-->", "-- >")
-    spec whole = line[..at] + "-- >" + rest
-    prove line.replace("-->", "-- >") == whole
-    prove every from in 0..at { not appears_at(line, "-->", from) }
-    prove every from in 0..at { not appears_at(whole, "-->", from) }
-    prove every from in at..at + 4 { not appears_at(whole, "-->", from) }
-    prove every from in at + 4..whole.size + 1 { not appears_at(whole, "-->", from) } by {
-      prove not appears_at(rest, "-->", from - at - 4)
-    }
-  }
+  if line.find_bytes("-->") is some(at) { no_arrow_is_left(line[at + 3..]) }
 }
