@@ -22,8 +22,8 @@ None.
 12. The times in SubRip output are right to the millisecond.
 13. Asking for SubRip changes no cue and makes no revision.
 14. Each cue is just one block of SubRip, whatever its text.
-15. A command that's refused, or finds damage, never harms a file that isn't an index. README.md says
-    which files count as one.
+15. A command that's refused, or finds damage, never harms a file that isn't an index. README.md
+    says which files count as one.
 16. The only lines of times in SubRip output are the cues' own, one for each.
 17. Removing a cue with a short text writes few pages, however many cues share its start.
 
