@@ -46,6 +46,20 @@ test "bad arguments exit with 2" with scenarios {
   })
 }
 
+test "the help for --if-revision says what it's for in each command" with scenarios {
+  (command, purpose) = each(
+    ("add", "so that a retry is safe"),
+    ("import", "so that a retry is safe"),
+    ("remove", "so that a retry is safe"),
+    ("shift", "so that a retry is safe"),
+    ("recut", "such as a dry run's"),
+  )
+  with_empty_film(() => {
+    expect output_of("film {command} --help")
+      .contains("--if-revision N  refuse unless the index is at this revision, {purpose} (")
+  })
+}
+
 test "trouble with the file exits with 3" with scenarios {
   with_empty_film(() => {
     expect run_command("film init") == failure(3, "film: it already exists")
@@ -95,6 +109,30 @@ test "a shifted cue can pass one, and land on another" with scenarios {
     expect output_of("film shift 30 end -0:30") == "revision 5: moved 2 cues, wrote 2 pages\n"
     expect output_of("film query 2 21")
       == "1\t00:00:00.500\t00:00:02.500\ta\n2\t00:00:20.000\t00:00:22.000\tb\n"
+  })
+}
+
+test "imported cues can be shifted, removed and added to, one after another" with scenarios {
+  cues = "\u{feff}0:10\t0:12\tStays\n"
+    + "0:20\t0:24,5\tPasses it\r\n\n"
+    + "0:25\t0:26\tLands on it\n"
+    + "0:30\t0:31\t\n"
+    + "0:29.999\t0:40\tLast in the range\n"
+  with_empty_film(() => {
+    expect output_of("film import", cues) == "revision 1: added cues 1 to 5, wrote 1 page\n"
+    expect output_of("film shift 0:20 0:30 -15 --if-revision 1")
+      == "revision 2: moved 3 cues, wrote 2 pages\n"
+    expect run_command("film shift 0 end -5.001")
+      == failure(1, "a cue would move before zero, or past the last time")
+    expect output_of("film remove 5") == "revision 3: removed cue 5, wrote 2 pages\n"
+    expect run_command("film remove 5") == failure(1, "there's no cue 5")
+    expect output_of("film add 0:09 0:10 -- -h") == "revision 4: added cue 6, wrote 2 pages\n"
+    expect output_of("film query 0:09.5 0:30.001").lines() == [
+      "6\t00:00:09.000\t00:00:10.000\t-h",
+      "1\t00:00:10.000\t00:00:12.000\tStays",
+      "3\t00:00:10.000\t00:00:11.000\tLands on it",
+      "4\t00:00:30.000\t00:00:31.000\t",
+    ]
   })
 }
 
