@@ -6,6 +6,7 @@
 //
 // The header is kept twice. The primary copy is written and synced first, and then the mirror, so
 // one is whole whenever the other is torn, and either is enough to find an acknowledged change.
+// recovery.stet says what's done about a file that a change left unfinished.
 part recovery
 
 import crc
@@ -40,7 +41,11 @@ pub type Transaction {
   reusable: List<PageNumber> = [],  // free in the base revision, and not yet written
   released: List<PageNumber> = [],  // free only once this change is committed
   pages_written: Int = 0,
+  may_have_tail: Bool = true,  // until `cut_tail` has run
 }
+  // No page is written while the tail is still to be cut.
+  claim if @may_have_tail { @pages_written == 0 }
+
   // A change starts out able to write just the pages that are free in its base, and no step adds to
   // those. So a page that it releases stays as it is until the commit.
   claim every method {
@@ -193,7 +198,6 @@ pub fn Transaction.write(edit self, take contents: List<u8>) -> PageRef {
   }
 
   number = @allocate()
-  @cut_tail()
   @write_to(number, contents)
 }
 
@@ -208,6 +212,7 @@ fn Transaction.write_to(edit self, number: PageNumber, take contents: List<u8>) 
 
   claim if succeeds { result.number == number }
 
+  @cut_tail()
   contents.grow_to(@page_size(), 0)
   @base.file.write_at(page_offset(@page_size(), number), contents)
   @pages_written += 1
@@ -334,8 +339,7 @@ pub fn Transaction.commit(take self, root: Root) -> Receipt {
     root,
   }
 
-  // The primary is about to be written over, so it mustn't be the only copy.
-  if @base.damaged_copy == :mirror { write_header(@base.file, :mirror, @base.header) }
+  @mend_mirror()
   @base.file.sync()
   publish(@base.file, next) catch cause { fail InDoubt { cause } }
   Receipt { revision: next.revision, pages_written: @pages_written }

@@ -28,6 +28,17 @@ test "a stale copy of the header doesn't lose a change" {
   expect begin("file").base.header.revision == 2
 }
 
+test "if the copies have the same revision but differ, the primary is used" {
+  start_with("one")
+  other = Header { ..open("file").header, root: [] }
+  write_header(open_to_change("file"), :mirror, other)
+  expect load() == "one"
+
+  _ = begin("file")
+  flip_bit(HeaderCopy.primary.offset + 20)
+  expect load() == "one"
+}
+
 test "someone else's file is left alone" {
   io.save("file", "precious")
   expect begin("file") fails Damaged { .. }
@@ -266,7 +277,8 @@ fn Aftermath.after_power_cuts(self) -> List<Aftermath> {
 fn Aftermath.headers(self) -> Text {
   contents = @disk.files["file"]
   copies = HeaderCopy.all.map(place => header.decode(contents[place.offset..][..header_size]))
-  latest = newer(copies[0], copies[1]) else panic("both copies of the header are lost")
+  latest = Copies { primary: copies[0], mirror: copies[1] }.finding()?.current
+    else panic("both copies of the header are lost")
   lags = copies.map(found => {
     if found is some(whole) { "{latest.revision - whole.revision}" } else { "torn" }
   })
