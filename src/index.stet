@@ -70,7 +70,7 @@ pub fn query(path: Path, period: Period) -> List<FoundCue> {
   claim if succeeds { is_by_start_and_id(result) }
 
   snapshot = pager.open(path)
-  var cues = decode_contents(snapshot.header.root).tree.search(snapshot, :overlapping(period))
+  var cues = decode_contents(snapshot.header.root).tree.search(snapshot, period)
   cues.sort_by(cue => (cue.period.start, cue.id))
   with_texts(snapshot, cues)
 }

@@ -92,6 +92,8 @@ pub spec fn Entry.moved(self, offset: Int) -> Entry {
   Entry { ..self, start: @start + offset, end: @end + offset }
 }
 
+pub spec fn Entry.overlaps(self, period: Period) -> Bool { spans.overlaps(period, @start, @end) }
+
 // How many times a piece holds a cue, with every pending shift applied. A cue that's outside its
 // branch's span could be missed by a query, so it counts as lost.
 pub spec fn Pages.copies(self, piece: Piece, cue: Entry) -> Int {

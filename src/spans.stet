@@ -78,27 +78,29 @@ pub fn Span.shifted(self, offset: Offset) -> Span? {
   }
 }
 
-// What a search looks for.
-pub type Filter = overlapping(Period) | with_id(CueId)
-
-pub spec fn matches(filter: Filter, id: Int, start: Int, end: Int) -> Bool {
-  match filter {
-    :overlapping(period) => max(start, period.start) < min(end, period.end)
-    :with_id(wanted) => id == wanted
-  }
+// A query finds the cues that overlap a period.
+pub spec fn overlaps(period: Period, start: Int, end: Int) -> Bool {
+  max(start, period.start) < min(end, period.end)
 }
 
-// False if none of the cues match. For the span of one cue, it's exact.
-pub fn Filter.may_match(self, span: Span) -> Bool {
+// False if none of the cues overlap the period. For the span of one cue, it's exact.
+pub fn Span.may_overlap(self, period: Period) -> Bool {
   // A search never skips a branch that has a cue that it wants.
   claim every id: Int, start: Int, end: Int {
-    if covers(span, id, start, end) and matches(self, id, start, end) { result }
+    if covers(self, id, start, end) and overlaps(period, start, end) { result }
   }
 
-  match self {
-    :overlapping(period) => span.first_start < period.end and period.start < span.last_end
-    :with_id(id) => span.lowest_id <= id <= span.highest_id
+  @first_start < period.end and period.start < @last_end
+}
+
+// False if none of the cues has this id. For the span of one cue, it's exact.
+pub fn Span.may_hold(self, id: CueId) -> Bool {
+  // A removal never skips the branch that has its cue.
+  claim every start: Int, end: Int {
+    if covers(self, id, start, end) { result }
   }
+
+  @lowest_id <= id <= @highest_id
 }
 
 // A shift selects the cues that start in a period.
@@ -119,7 +121,8 @@ pub fn Span.share_in(self, starts: Period) -> Share {
   if starts.has(@first_start) and starts.has(@last_start) { :all } else { :unknown }
 }
 
-pub proof fn one_cue_is_judged_exactly(id: CueId, cue: Period, filter: Filter, starts: Period) {
-  claim filter.may_match(of_cue(id, cue)) == matches(filter, id, cue.start, cue.end)
-  claim of_cue(id, cue).share_in(starts) != :unknown
+pub proof fn one_cue_is_judged_exactly(id: CueId, cue: Period, period: Period, wanted: CueId) {
+  claim of_cue(id, cue).may_overlap(period) == overlaps(period, cue.start, cue.end)
+  claim of_cue(id, cue).may_hold(wanted) == (id == wanted)
+  claim of_cue(id, cue).share_in(period) != :unknown
 }

@@ -7,14 +7,20 @@ fn two_cues() -> Span {
 fn share(start: Time, end: Time) -> Share { two_cues().share_in(Period { start, end }) }
 
 test "a span lasts as long as its longest cue" {
-  expect Filter.overlapping(Period { start: 89, end: 95 }).may_match(two_cues())
-  expect not Filter.overlapping(Period { start: 90, end: 95 }).may_match(two_cues())
-  expect not Filter.overlapping(Period { start: 0, end: 10 }).may_match(two_cues())
+  expect two_cues().may_overlap(Period { start: 89, end: 95 })
+  expect not two_cues().may_overlap(Period { start: 90, end: 95 })
+  expect not two_cues().may_overlap(Period { start: 0, end: 10 })
+}
+
+test "a cue doesn't overlap a period that it only touches" {
+  cue = of_cue(1, Period { start: 0, end: 10 })
+  expect not cue.may_overlap(Period { start: 10, end: 20 })
+  expect cue.may_overlap(Period { start: 9, end: 20 })
 }
 
 test "spans out of order can't be joined" { expect two_cues().followed_by(two_cues()) is none }
 
-test "a selection goes by starts, and leaves out its own end" {
+test "a span's share in a period goes by starts, and leaves out the period's end" {
   expect share(10, 21) == :all
   expect share(10, 20) == :unknown and share(11, 21) == :unknown
   expect share(0, 10) == :nothing and share(21, 100) == :nothing

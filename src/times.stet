@@ -20,8 +20,6 @@ pub fn period(start: Time, end: Time) -> Period? {
 
 pub fn Period.has(self, time: Int) -> Bool { @start <= time < @end }
 
-pub fn Period.overlaps(self, other: Period) -> Bool { @start < other.end and other.start < @end }
-
 // Reads [[HOURS:]MINUTES:]SECONDS[.FRACTION]. A comma may stand for the point, as in SubRip files.
 pub fn parse_time(text: Str) -> Time? {
   (clock, fraction) = if text.has(',') { text.cut(',') } else { text.cut('.') }

@@ -24,9 +24,3 @@ test "an offset may have one sign" {
 }
 
 test "a printed time reads back" (time: Time) { expect parse_time(format_time(time)) == time }
-
-test "periods that only touch don't overlap" {
-  first = Period { start: 0, end: 10 }
-  expect not first.overlaps(Period { start: 10, end: 20 })
-  expect first.overlaps(Period { start: 9, end: 20 })
-}

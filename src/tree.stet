@@ -11,7 +11,7 @@ import ./pager { Snapshot, Transaction }
 import ./pieces { Branch, Cue, Piece }
 import ./plans { Counts, Plan }
 import ./runs { Cut }
-import ./spans { CueId, Filter }
+import ./spans { CueId }
 import ./times { Offset, Period }
 
 // The root is none if there are no cues.
@@ -30,34 +30,29 @@ pub spec fn Tree.copies(self, pages: Pages, cue: Entry) -> Int {
   if @root is some(root) { pages.copies(:branch(root), cue) } else { 0 }
 }
 
-spec fn is_wanted(filter: Filter, cue: Entry) -> Bool {
-  spans.matches(filter, cue.id, cue.start, cue.end)
-}
-
-// Returns the cues that match, in order of their starts.
-pub fn Tree.search(self, snapshot: Snapshot, filter: Filter) -> List<Cue> {
-  // Every cue that matches is listed as often as the tree holds it, and nothing else is.
+// Returns the cues that overlap a period, in order of their starts.
+pub fn Tree.search(self, snapshot: Snapshot, period: Period) -> List<Cue> {
+  // Every cue that overlaps it is listed as often as the tree holds it, and nothing else is.
   claim every pages: Pages, cue: Entry {
     if succeeds and pages.agree() {
-      pages.copies_among(result, cue)
-        == if is_wanted(filter, cue) { @copies(pages, cue) } else { 0 }
+      pages.copies_among(result, cue) == if cue.overlaps(period) { @copies(pages, cue) } else { 0 }
     }
   }
 
   var found = List<Cue>()
-  if @root is some(root) { search_in(snapshot, :branch(root), filter, edit found) }
+  if @root is some(root) { search_in(snapshot, :branch(root), period, edit found) }
   found
 }
 
-fn search_in(snapshot: Snapshot, take piece: Piece, filter: Filter, edit found: List<Cue>) {
+fn search_in(snapshot: Snapshot, take piece: Piece, period: Period, edit found: List<Cue>) {
   claim every pages: Pages, cue: Entry {
     if succeeds and pages.agree() {
       pages.copies_among(found, cue) - pages.copies_among(old found, cue)
-        == if is_wanted(filter, cue) { pages.copies(old piece, cue) } else { 0 }
+        == if cue.overlaps(period) { pages.copies(old piece, cue) } else { 0 }
     }
   }
 
-  if not filter.may_match(piece.span()) { return }
+  if not piece.span().may_overlap(period) { return }
   match take piece {
     :cue(cue) => found.push(cue)
     :branch(branch) => {
@@ -67,11 +62,11 @@ fn search_in(snapshot: Snapshot, take piece: Piece, filter: Filter, edit found: 
         invariant every pages: Pages, cue: Entry {
           if pages.agree() {
             pages.copies_among(found, cue) - pages.copies_among(old found, cue)
-              == if is_wanted(filter, cue) { pages.copies_in(all[..at], cue) } else { 0 }
+              == if cue.overlaps(period) { pages.copies_in(all[..at], cue) } else { 0 }
           }
         }
 
-        search_in(snapshot, child, filter, edit found)
+        search_in(snapshot, child, period, edit found)
       }
     }
   }
@@ -138,7 +133,7 @@ fn without(edit change: Transaction, piece: Piece, id: CueId) -> List<Piece>? {
     pieces.in_order(rest) and every each in rest { spans.encloses(piece.span(), each.span()) }
   }
 
-  if not Filter.with_id(id).may_match(piece.span()) { return none }
+  if not piece.span().may_hold(id) { return none }
   match piece {
     :cue(cue) => {
       cue.text.release(edit change)
@@ -280,7 +275,7 @@ pub fn losses(snapshot: Snapshot, take plan: Plan) -> List<Cue> {
       }
     }
 
-    search_in(snapshot, piece, :overlapping(times.all_time), edit found)
+    search_in(snapshot, piece, times.all_time, edit found)
   }
 
   found
