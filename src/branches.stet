@@ -20,6 +20,7 @@ pub fn children(snapshot: Snapshot, branch: Branch) -> List<Piece> {
     can_replace(result, branch) and same_cues(result, [:branch(branch)])
   }
 
+  claim if succeeds { model.has_pages_of(branch, result) }
   claim if succeeds {
     any read_page(_, page) returned stored {
       page == branch.page and are_moved(stored, result, branch.pending_shift)
@@ -36,6 +37,7 @@ pub fn children(snapshot: Snapshot, branch: Branch) -> List<Piece> {
     model.branch_holds_its_children(pages, branch, contents, cue)
   }
 
+  proof model.branch_uses_its_page(branch, contents)
   contents
 }
 
@@ -60,17 +62,7 @@ pub fn take_apart(edit change: Transaction, branch: Branch) -> List<Piece> {
   claim if succeeds { same_pages(change, result, old change, [:branch(branch)]) }
 
   change.release(branch.page)
-  contents = children(change.base, branch)
-  prove every pages: Pages, number: PageNumber {
-    if pages.agree() {
-      pages.uses(:branch(branch), number)
-        == Int(branch.page.number == number) + pages.uses_in(contents, number)
-    }
-  } by {
-    model.branch_uses_its_page(pages, branch, contents, number)
-  }
-
-  contents
+  children(change.base, branch)
 }
 
 // Gives up every page beneath some pieces. Leaves are read too, since only they know of long texts.
@@ -111,15 +103,7 @@ pub fn put_together(edit change: Transaction, contents: [Piece]) -> Branch {
     model.branch_holds_its_children(pages, branch, contents, cue)
   }
 
-  prove every pages: Pages, number: PageNumber {
-    if pages.agree() {
-      pages.uses(:branch(branch), number)
-        == Int(page.number == number) + pages.uses_in(contents, number)
-    }
-  } by {
-    model.branch_uses_its_page(pages, branch, contents, number)
-  }
-
+  proof model.branch_uses_its_page(branch, contents)
   branch
 }
 

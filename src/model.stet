@@ -158,6 +158,16 @@ pub spec fn Pages.uses_in(self, run: [Piece], number: PageNumber) -> Int {
   run.sum(piece => @uses(piece, number))
 }
 
+// Whether a branch uses just its own page, and the pages that these pieces use.
+pub spec fn has_pages_of(branch: pieces.Branch, children: [Piece]) -> Bool {
+  every pages: Pages, number: PageNumber {
+    if pages.agree() {
+      pages.uses(:branch(branch), number)
+        == Int(branch.page.number == number) + pages.uses_in(children, number)
+    }
+  }
+}
+
 // Whether a change that has traded one run for another has accounted for every page: those that
 // only the old run used are now spare, and those that only the new one uses no longer are.
 pub spec fn same_pages(
@@ -236,19 +246,19 @@ pub proof fn moving_keeps_pages(
   }
 }
 
-pub proof fn branch_uses_its_page(
-  pages: Pages,
-  branch: pieces.Branch,
-  children: [Piece],
-  number: PageNumber,
-) {
-  require pieces.are_moved(pages.pieces(branch.page), children, branch.pending_shift)
+pub proof fn branch_uses_its_page(branch: pieces.Branch, children: [Piece]) {
   require pieces.have_height(children, branch.height - 1)
-  claim pages.uses(:branch(branch), number)
-    == Int(branch.page.number == number) + pages.uses_in(children, number)
-
-  stored = pages.pieces(branch.page)
-  moving_keeps_pages(pages, stored, children, branch.pending_shift, number)
+  claim every pages: Pages, number: PageNumber {
+    if pieces.are_moved(pages.pieces(branch.page), children, branch.pending_shift) {
+      pages.uses(:branch(branch), number)
+        == Int(branch.page.number == number) + pages.uses_in(children, number)
+    }
+  } by {
+    stored = pages.pieces(branch.page)
+    if pieces.are_moved(stored, children, branch.pending_shift) {
+      moving_keeps_pages(pages, stored, children, branch.pending_shift, number)
+    }
+  }
 }
 
 // ## Recuts

@@ -83,15 +83,6 @@ fn Plan.open(edit self, snapshot: Snapshot, branch: Branch, list: EditList) {
     model.same_cues_are_recut_alike(pages, all, [:branch(branch)], list, cue)
   }
 
-  prove every pages: Pages, number: PageNumber {
-    if pages.agree() {
-      pages.uses(:branch(branch), number)
-        == Int(branch.page.number == number) + pages.uses_in(all, number)
-    }
-  } by {
-    model.branch_uses_its_page(pages, branch, all, number)
-  }
-
   for at, child in take children {
     invariant @adds_cues(old self, all[..at], list)
     invariant @adds_pages(old self, all[..at])

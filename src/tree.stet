@@ -142,15 +142,6 @@ fn without(edit change: Transaction, piece: Piece, id: CueId) -> List<Piece>? {
     :branch(branch) => {
       children = branches.children(change.base, branch)
       spec all = children
-      prove every pages: Pages, number: PageNumber {
-        if pages.agree() {
-          pages.uses(:branch(branch), number)
-            == Int(branch.page.number == number) + pages.uses_in(all, number)
-        }
-      } by {
-        model.branch_uses_its_page(pages, branch, all, number)
-      }
-
       var rest = List<Piece>(), is_found = false
       rest.reserve(children.size)
       for at, child in take children {
