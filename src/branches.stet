@@ -2,8 +2,9 @@
 import ./fields { PageNumber, PageRef, damaged }
 import ./model { Entry, Pages, same_cues, same_pages }
 import ./pager { Snapshot, Transaction }
-import ./pieces { Branch, Piece, are_moved, cue_count, have_height, in_order }
+import ./pieces { Branch, Cue, Piece, are_moved, cue_count, have_height, in_order }
 import ./spans
+import ./times { Period }
 
 // Whether these pieces can stand in a run in place of the branch.
 pub spec fn can_replace(contents: [Piece], branch: Branch) -> Bool {
@@ -51,6 +52,35 @@ fn pushed_down(take stored: List<Piece>, branch: Branch) -> List<Piece>? {
   shifted = try pieces.all_shifted(stored, branch.pending_shift)
   if pieces.span_of(shifted) != branch.span { return none }
   shifted
+}
+
+// Adds to `found` the cues beneath a piece that overlap a period.
+pub fn search(snapshot: Snapshot, take piece: Piece, period: Period, edit found: List<Cue>) {
+  claim every pages: Pages, cue: Entry {
+    if succeeds and pages.agree() {
+      pages.copies_among(found, cue) - pages.copies_among(old found, cue)
+        == if cue.overlaps(period) { pages.copies(old piece, cue) } else { 0 }
+    }
+  }
+
+  if not piece.span().may_overlap(period) { return }
+  match take piece {
+    :cue(cue) => found.push(cue)
+    :branch(branch) => {
+      contents = children(snapshot, branch)
+      spec all = contents
+      for at, child in take contents {
+        invariant every pages: Pages, cue: Entry {
+          if pages.agree() {
+            pages.copies_among(found, cue) - pages.copies_among(old found, cue)
+              == if cue.overlaps(period) { pages.copies_in(all[..at], cue) } else { 0 }
+          }
+        }
+
+        search(snapshot, child, period, edit found)
+      }
+    }
+  }
 }
 
 // Trades a branch for its children, which the caller has to put back in the tree.

@@ -12,7 +12,7 @@ import ./pieces { Cue }
 import ./plans { Counts, Plan }
 import ./spans { CueId }
 import ./texts
-import ./times { Offset, Period }
+import ./times { Offset, OutOfTime, Period }
 import ./tree { Tree }
 
 pub data NewCue { period: Period, text: Text }
@@ -180,7 +180,7 @@ pub fn preview(path: Path, list: EditList, if_revision: Size? = none) -> Preview
   check_revision(snapshot.header.revision, if_revision)
   plan = Plan.of(snapshot, decode_contents(snapshot.header.root).tree.root, list)
   counts = plan.counts()
-  var cues = tree.losses(snapshot, plan)
+  var cues = plan.losses(snapshot)
   cues.sort_by(cue => (cue.period.start, cue.id))
   losses = labeled(with_texts(snapshot, cues), list)
   Preview { revision: snapshot.header.revision, counts, losses }
@@ -208,10 +208,10 @@ pub fn apply(path: Path, take request: Request, if_revision: Size? = none) -> Ac
     if if_revision is some(expected) { committed.base.header.revision == expected }
   }
 
-  claim if fails WrongRevision | tree.NoSuchCue | tree.OutOfTime { Transaction.commit never called }
+  claim if fails WrongRevision | tree.NoSuchCue | OutOfTime { Transaction.commit never called }
 
   // The file may be someone else's, so a refused change neither cuts it nor writes a page.
-  claim if fails WrongRevision | tree.NoSuchCue | tree.OutOfTime {
+  claim if fails WrongRevision | tree.NoSuchCue | OutOfTime {
     Transaction.write_to never called and io.File.resize never called
   }
 
@@ -254,7 +254,7 @@ pub fn apply(path: Path, take request: Request, if_revision: Size? = none) -> Ac
 }
 
 fn Contents.carry_out(edit self, edit change: Transaction, take request: Request) -> Effect {
-  claim if fails tree.NoSuchCue | tree.OutOfTime {
+  claim if fails tree.NoSuchCue | OutOfTime {
     Transaction.write_to never called and io.File.resize never called
   }
 

@@ -3,7 +3,7 @@ import random
 import system { FakeDisk }
 import ./edits { Stretch }
 import ./fields { Damaged }
-import ./tree { NoSuchCue, OutOfTime }
+import ./tree { NoSuchCue }
 
 with Fs, Disk, FileInfo, FileControl = FakeDisk.new()
 

@@ -12,8 +12,8 @@ import ./pager { InDoubt }
 import ./plans { Counts }
 import ./spans { CueId }
 import ./subrip
-import ./times
-import ./tree { NoSuchCue, OutOfTime }
+import ./times { OutOfTime }
+import ./tree { NoSuchCue }
 
 // Nothing is acknowledged before it's committed.
 claim before acknowledge(_) { pager.Transaction.commit returned _ }

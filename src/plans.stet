@@ -7,8 +7,7 @@ import ./fields { PageNumber, PageRef }
 import ./model { Entry, Pages }
 import ./pager { Snapshot, Transaction }
 import ./pieces { Branch, Cue, Piece }
-import ./times { Offset, Period }
-import ./tree { OutOfTime }
+import ./times { Offset, OutOfTime, Period }
 
 pub data Plan {
   kept: List<Piece> = [],   // at their new times, but in their old order
@@ -56,6 +55,8 @@ pub fn Plan.counts(self) -> Counts {
     removed: @removed.sum(piece => piece.span().count),
   }
 }
+
+// ## Making it
 
 // Fails if a kept cue would end past the last time.
 pub fn Plan.of(snapshot: Snapshot, root: Branch?, list: EditList) -> Plan {
@@ -133,8 +134,24 @@ fn Plan.keep(edit self, take piece: Piece, offset: Offset) {
   @kept.push(piece.shifted(offset) else fail OutOfTime {})
 }
 
+// ## Carrying it out
+
+// Builds the new tree, and returns its root.
+pub fn Plan.carry_out(take self, edit change: Transaction) -> Branch? {
+  claim if succeeds { model.same_cues(builder.as_run(result), old @kept) }
+  claim every pages: Pages, number: PageNumber {
+    if succeeds and pages.agree() {
+      change.times_spare(pages, number) + pages.uses_in(builder.as_run(result), number)
+        == (old change).times_spare(pages, number) + (old self).uses(pages, number)
+    }
+  }
+
+  @release_unused(edit change)
+  builder.build(edit change, in_new_order(take @kept))
+}
+
 // Gives up every page of the old tree but those beneath the kept pieces.
-pub fn Plan.release_unused(self, edit change: Transaction) {
+fn Plan.release_unused(self, edit change: Transaction) {
   claim every pages: Pages, number: PageNumber {
     if succeeds and pages.agree() {
       change.times_spare(pages, number) + pages.uses_in(@kept, number)
@@ -153,6 +170,44 @@ pub fn Plan.release_unused(self, edit change: Transaction) {
     change.release(page)
   }
 }
+
+// Nothing has to be merged. Stretches don't overlap, and the sort keeps each one's pieces in order.
+fn in_new_order(take kept: List<Piece>) -> List<Piece> {
+  claim pieces.in_order(result) and is_permutation(result, old kept)
+
+  kept.sort_by_int(piece => piece.span().first_start)
+  if not kept.is_empty() and pieces.span_of(kept) is none { panic("stretches must not interleave") }
+  kept
+}
+
+// ## Showing it
+
+// The cues that it trims or removes, as they are now.
+pub fn Plan.losses(take self, snapshot: Snapshot) -> List<Cue> {
+  claim every pages: Pages, cue: Entry {
+    if succeeds and pages.agree() {
+      pages.copies_among(result, cue)
+        == pages.copies_among(old @trimmed, cue) + pages.copies_in(old @removed, cue)
+    }
+  }
+
+  Plan { trimmed, removed, .. } = take self
+  var found = trimmed
+  for at, piece in take removed {
+    invariant every pages: Pages, cue: Entry {
+      if pages.agree() {
+        pages.copies_among(found, cue)
+          == pages.copies_among(old @trimmed, cue) + pages.copies_in((old @removed)[..at], cue)
+      }
+    }
+
+    branches.search(snapshot, piece, times.all_time, edit found)
+  }
+
+  found
+}
+
+// ## Lemmas
 
 // If a piece is outside every stretch, or wholly inside one, so is every cue beneath it.
 proof fn judged_with_its_piece(piece: Piece, list: EditList) {

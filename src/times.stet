@@ -8,6 +8,9 @@ pub type Time = Int where 0 <= it <= max_time
 // How far a shift moves a cue. A negative offset moves it earlier.
 pub type Offset = Int where -max_time <= it <= max_time
 
+// A shift or a recut would have moved a cue before zero, or past the last time.
+pub data OutOfTime {}
+
 // The times from `start` up to, but not including, `end`.
 pub data Period { start: Time, end: Time } where start < end
 

@@ -12,7 +12,7 @@ import ./pieces { Branch, Cue, Piece }
 import ./plans { Counts, Plan }
 import ./runs { Cut }
 import ./spans { CueId }
-import ./times { Offset, Period }
+import ./times { Offset, OutOfTime, Period }
 
 // The root is none if there are no cues.
 pub data Tree { root: Branch? = none }
@@ -40,36 +40,8 @@ pub fn Tree.search(self, snapshot: Snapshot, period: Period) -> List<Cue> {
   }
 
   var found = List<Cue>()
-  if @root is some(root) { search_in(snapshot, :branch(root), period, edit found) }
+  if @root is some(root) { branches.search(snapshot, :branch(root), period, edit found) }
   found
-}
-
-fn search_in(snapshot: Snapshot, take piece: Piece, period: Period, edit found: List<Cue>) {
-  claim every pages: Pages, cue: Entry {
-    if succeeds and pages.agree() {
-      pages.copies_among(found, cue) - pages.copies_among(old found, cue)
-        == if cue.overlaps(period) { pages.copies(old piece, cue) } else { 0 }
-    }
-  }
-
-  if not piece.span().may_overlap(period) { return }
-  match take piece {
-    :cue(cue) => found.push(cue)
-    :branch(branch) => {
-      children = branches.children(snapshot, branch)
-      spec all = children
-      for at, child in take children {
-        invariant every pages: Pages, cue: Entry {
-          if pages.agree() {
-            pages.copies_among(found, cue) - pages.copies_among(old found, cue)
-              == if cue.overlaps(period) { pages.copies_in(all[..at], cue) } else { 0 }
-          }
-        }
-
-        search_in(snapshot, child, period, edit found)
-      }
-    }
-  }
 }
 
 pub fn Tree.add(edit self, edit change: Transaction, take cues: List<Cue>) {
@@ -175,9 +147,6 @@ fn without(edit change: Transaction, piece: Piece, id: CueId) -> List<Piece>? {
   }
 }
 
-// A shift would have moved a cue before zero, or past the last time.
-pub data OutOfTime {}
-
 // Moves the cues that start in a range, and returns how many there were.
 pub fn Tree.shift(edit self, edit change: Transaction, starts: Period, offset: Offset) -> Int {
   // The cues that are now at some times are those that stayed there, and those that were moved
@@ -241,44 +210,8 @@ pub fn Tree.recut(edit self, edit change: Transaction, list: EditList) -> Counts
 
   plan = Plan.of(change.base, @root, list)
   counts = plan.counts()
-  plan.release_unused(edit change)
-  @root = builder.build(edit change, in_new_order(take plan.kept))
+  @root = plan.carry_out(edit change)
   counts
-}
-
-// The cues that a plan trims or removes, as they are now.
-pub fn losses(snapshot: Snapshot, take plan: Plan) -> List<Cue> {
-  claim every pages: Pages, cue: Entry {
-    if succeeds and pages.agree() {
-      pages.copies_among(result, cue)
-        == pages.copies_among(old plan.trimmed, cue) + pages.copies_in(old plan.removed, cue)
-    }
-  }
-
-  Plan { trimmed, removed, .. } = take plan
-  var found = trimmed
-  for at, piece in take removed {
-    invariant every pages: Pages, cue: Entry {
-      if pages.agree() {
-        pages.copies_among(found, cue)
-          == pages.copies_among(old plan.trimmed, cue)
-            + pages.copies_in((old plan.removed)[..at], cue)
-      }
-    }
-
-    search_in(snapshot, piece, times.all_time, edit found)
-  }
-
-  found
-}
-
-// Nothing has to be merged. Stretches don't overlap, and the sort keeps each one's pieces in order.
-fn in_new_order(take kept: List<Piece>) -> List<Piece> {
-  claim pieces.in_order(result) and is_permutation(result, old kept)
-
-  kept.sort_by_int(piece => piece.span().first_start)
-  if not kept.is_empty() and pieces.span_of(kept) is none { panic("stretches must not interleave") }
-  kept
 }
 
 fn Tree.take_apart(self, edit change: Transaction) -> List<Piece> {
