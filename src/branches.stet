@@ -63,6 +63,8 @@ pub fn search(snapshot: Snapshot, take piece: Piece, period: Period, edit found:
     }
   }
 
+  claim every cue in found { (old found).has(cue) or cue.is_within((old piece).span()) }
+
   if not piece.span().may_overlap(period) { return }
   match take piece {
     :cue(cue) => found.push(cue)
@@ -76,6 +78,8 @@ pub fn search(snapshot: Snapshot, take piece: Piece, period: Period, edit found:
               == if cue.overlaps(period) { pages.copies_in(all[..at], cue) } else { 0 }
           }
         }
+
+        invariant every cue in found { (old found).has(cue) or cue.is_within(branch.span) }
 
         search(snapshot, child, period, edit found)
       }

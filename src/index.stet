@@ -9,7 +9,7 @@ import ./header { Header, PageSize, Root }
 import ./model { Entry, Pages, same_pages }
 import ./pager { Receipt, Snapshot, Transaction }
 import ./pieces { Cue }
-import ./plans { Counts, Plan }
+import ./plans { Counts, Loss, Plan }
 import ./spans { CueId }
 import ./texts
 import ./times { Offset, OutOfTime, Period }
@@ -96,10 +96,14 @@ fn with_texts(snapshot: Snapshot, take cues: List<Cue>) -> List<FoundCue> {
       }
     }
 
-    found.push(FoundCue { id: next.id, period: next.period, text: next.text.load(snapshot) })
+    found.push(with_text(snapshot, next))
   }
 
   found
+}
+
+fn with_text(snapshot: Snapshot, cue: Cue) -> FoundCue {
+  FoundCue { id: cue.id, period: cue.period, text: cue.text.load(snapshot) }
 }
 
 pub data Status { revision: Size, cue_count: Size, page_count: Size, has_damaged_header: Bool }
@@ -148,8 +152,6 @@ fn check_revision(actual: Size, if_revision: Size?) {
   }
 }
 
-pub type Loss = trimmed | removed
-
 // The losses are in a query's order, with the times that the cues have now.
 pub data Preview { revision: Size, counts: Counts, losses: List<(Loss, FoundCue)> }
 
@@ -180,22 +182,39 @@ pub fn preview(path: Path, list: EditList, if_revision: Size? = none) -> Preview
   check_revision(snapshot.header.revision, if_revision)
   plan = Plan.of(snapshot, decode_contents(snapshot.header.root).tree.root, list)
   counts = plan.counts()
-  var cues = plan.losses(snapshot)
-  cues.sort_by(cue => (cue.period.start, cue.id))
-  losses = labeled(with_texts(snapshot, cues), list)
-  Preview { revision: snapshot.header.revision, counts, losses }
+  var lost = plan.losses(snapshot)
+  lost.sort_by(((_, cue)) => (cue.period.start, cue.id))
+  Preview { revision: snapshot.header.revision, counts, losses: losses_with_texts(snapshot, lost) }
 }
 
-fn labeled(take cues: List<FoundCue>, list: EditList) -> List<(Loss, FoundCue)> {
-  claim cues_of(result) == old cues and are_labeled(result, list)
-
-  var losses = List<(Loss, FoundCue)>()
-  for cue in take cues {
-    loss: Loss = if list.home_of(cue.period) is none { :removed } else { :trimmed }
-    losses.push((loss, cue))
+// Unlike `map`, this drops each cue as it goes, so the texts aren't held twice.
+fn losses_with_texts(snapshot: Snapshot, take losses: List<(Loss, Cue)>) -> List<(Loss, FoundCue)> {
+  claim every pages: Pages, cue: Entry {
+    if succeeds and pages.agree() {
+      times_listed(cues_of(result), cue) == pages.copies_among(plans.cues_in(old losses), cue)
+    }
   }
 
-  losses
+  claim if succeeds {
+    result.size == (old losses).size and every at, each in result {
+      (loss, cue) = (old losses)[at]
+      each.0 == loss and each.1.id == cue.id and each.1.period == cue.period
+    }
+  }
+
+  var found = List<(Loss, FoundCue)>()
+  for at, (loss, next) in take losses {
+    invariant every pages: Pages, cue: Entry {
+      if pages.agree() {
+        times_listed(cues_of(found), cue)
+          == pages.copies_among(plans.cues_in((old losses)[..at]), cue)
+      }
+    }
+
+    found.push((loss, with_text(snapshot, next)))
+  }
+
+  found
 }
 
 // Makes all of a change or none of it. Once this returns, the change survives a power cut. Every

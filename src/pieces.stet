@@ -31,6 +31,10 @@ pub fn Piece.span(self) -> Span {
   }
 }
 
+pub spec fn Cue.is_within(self, span: Span) -> Bool {
+  spans.covers(span, @id, @period.start, @period.end)
+}
+
 // The number of cues in some pieces.
 pub spec fn cue_count(pieces: [Piece]) -> Int { pieces.sum(piece => piece.span().count) }
 

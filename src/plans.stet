@@ -46,6 +46,21 @@ pub spec fn Plan.adds_pages(self, before: Plan, run: [Piece]) -> Bool {
   }
 }
 
+spec fn has_owner(cue: Cue, list: EditList) -> Bool {
+  list.owner(cue.period.start, cue.period.end) is not none
+}
+
+spec fn miss_every_stretch(run: [Piece], list: EditList) -> Bool {
+  every piece in run {
+    list.owner(piece.span().first_start, piece.span().last_end) is none
+  }
+}
+
+// Whether it tells trimmed cues from removed ones as the list does.
+pub spec fn Plan.follows(self, list: EditList) -> Bool {
+  (every cue in @trimmed { has_owner(cue, list) }) and miss_every_stretch(@removed, list)
+}
+
 pub data Counts { kept: Int, trimmed: Int, removed: Int }
 
 pub fn Plan.counts(self) -> Counts {
@@ -62,6 +77,7 @@ pub fn Plan.counts(self) -> Counts {
 pub fn Plan.of(snapshot: Snapshot, root: Branch?, list: EditList) -> Plan {
   claim if succeeds { result.adds_cues(Plan {}, builder.as_run(root), list) }
   claim if succeeds { result.adds_pages(Plan {}, builder.as_run(root)) }
+  claim if succeeds { result.follows(list) }
 
   var plan = Plan {}
 
@@ -73,6 +89,7 @@ pub fn Plan.of(snapshot: Snapshot, root: Branch?, list: EditList) -> Plan {
 fn Plan.open(edit self, snapshot: Snapshot, branch: Branch, list: EditList) {
   claim if succeeds { @adds_cues(old self, [:branch(branch)], list) }
   claim if succeeds { @adds_pages(old self, [:branch(branch)]) }
+  claim if succeeds and (old self).follows(list) { @follows(list) }
 
   children = branches.children(snapshot, branch)
   spec all = children
@@ -98,6 +115,7 @@ fn Plan.open(edit self, snapshot: Snapshot, branch: Branch, list: EditList) {
 fn Plan.add(edit self, snapshot: Snapshot, take piece: Piece, list: EditList) {
   claim if succeeds { @adds_cues(old self, [old piece], list) }
   claim if succeeds { @adds_pages(old self, [old piece]) }
+  claim if succeeds and (old self).follows(list) { @follows(list) }
 
   proof judged_with_its_piece(piece, list)
   extent = Period { start: piece.span().first_start, end: piece.span().last_end }
@@ -182,25 +200,72 @@ fn in_new_order(take kept: List<Piece>) -> List<Piece> {
 
 // ## Showing it
 
+pub type Loss = trimmed | removed
+
+// A cue that's lost is removed if no stretch owns it, and trimmed if one does.
+pub spec fn Loss.fits(self, period: Period, list: EditList) -> Bool {
+  (self == :removed) == (list.owner(period.start, period.end) is none)
+}
+
+pub spec fn cues_in(losses: [(Loss, Cue)]) -> [Cue] { losses.map(each => each.1) }
+
 // The cues that it trims or removes, as they are now.
-pub fn Plan.losses(take self, snapshot: Snapshot) -> List<Cue> {
+pub fn Plan.losses(take self, snapshot: Snapshot) -> List<(Loss, Cue)> {
   claim every pages: Pages, cue: Entry {
     if succeeds and pages.agree() {
-      pages.copies_among(result, cue)
+      pages.copies_among(cues_in(result), cue)
         == pages.copies_among(old @trimmed, cue) + pages.copies_in(old @removed, cue)
     }
   }
 
+  claim every list: EditList {
+    if succeeds and (old self).follows(list) {
+      every each in result { each.0.fits(each.1.period, list) }
+    }
+  }
+
   Plan { trimmed, removed, .. } = take self
-  var found = trimmed
-  for at, piece in take removed {
+  var losses = List<(Loss, Cue)>()
+  add_losses(edit losses, :trimmed, trimmed)
+  add_losses(edit losses, :removed, cues_beneath(snapshot, removed))
+  losses
+}
+
+fn add_losses(edit losses: List<(Loss, Cue)>, loss: Loss, take cues: List<Cue>) {
+  claim losses == old losses + (old cues).map(cue => (loss, cue))
+
+  losses.reserve(cues.size)
+  for cue in take cues { losses.push((loss, cue)) }
+}
+
+fn cues_beneath(snapshot: Snapshot, take run: List<Piece>) -> List<Cue> {
+  claim every pages: Pages, cue: Entry {
+    if succeeds and pages.agree() {
+      pages.copies_among(result, cue) == pages.copies_in(old run, cue)
+    }
+  }
+
+  claim every list: EditList {
+    if succeeds and miss_every_stretch(old run, list) {
+      every cue in result { not has_owner(cue, list) }
+    }
+  }
+
+  var found = List<Cue>()
+  for at, piece in take run {
     invariant every pages: Pages, cue: Entry {
       if pages.agree() {
-        pages.copies_among(found, cue)
-          == pages.copies_among(old @trimmed, cue) + pages.copies_in((old @removed)[..at], cue)
+        pages.copies_among(found, cue) == pages.copies_in((old run)[..at], cue)
       }
     }
 
+    invariant every list: EditList {
+      if miss_every_stretch(old run, list) {
+        every cue in found { not has_owner(cue, list) }
+      }
+    }
+
+    proof removed_with_its_piece(piece)
     branches.search(snapshot, piece, times.all_time, edit found)
   }
 
@@ -230,6 +295,16 @@ proof fn judged_with_its_piece(piece: Piece, list: EditList) {
   } by {
     cues_share_its_owner(pages, piece, list)
     model.recut_from_one_origin(pages, [piece], list, cue.moved(-home.offset()), cue)
+  }
+}
+
+// A cue within a removed piece has no owner either. Unlike the lemma above, this needs no `Pages`.
+proof fn removed_with_its_piece(piece: Piece) {
+  spec (start, end) = (piece.span().first_start, piece.span().last_end)
+  claim every list: EditList, cue: Cue {
+    if list.owner(start, end) is none and cue.is_within(piece.span()) { not has_owner(cue, list) }
+  } by {
+    edits.a_part_has_the_same_owner(list, start, end, cue.period.start, cue.period.end)
   }
 }
 

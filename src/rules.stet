@@ -169,9 +169,7 @@ pub proof fn a_recut_makes_no_collision(list: EditList, one: Entry, other: Entry
 // ## What a dry run says of them
 
 spec fn are_labeled(losses: [(Loss, FoundCue)], list: EditList) -> Bool {
-  every each in losses {
-    (each.0 == :removed) == (list.owner(each.1.period.start, each.1.period.end) is none)
-  }
+  every each in losses { each.0.fits(each.1.period, list) }
 }
 
 spec fn cues_of(losses: [(Loss, FoundCue)]) -> [FoundCue] { losses.map(each => each.1) }
