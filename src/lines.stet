@@ -1,11 +1,18 @@
-// Cues and stretches as people type and read them: one to a line, with tabs between the fields.
+// What people type and read: times, the lines of standard input, and each command's answer. A cue
+// or a stretch takes one line, with tabs between its fields.
+import io
+import streams
+import system
 import ./edits { BadList, EditList, Stretch }
-import ./index { FoundCue, NewCue }
+import ./index { Acknowledgment, Effect, FoundCue, NewCue, Preview, Status }
+import ./plans { Counts }
 import ./times { Offset, Period, Time }
 
 pub data BadInput { problem: Text }
 
-pub fn read_time(text: Str) -> Time {
+// ## Times
+
+fn read_time(text: Str) -> Time {
   times.parse_time(text) else fail BadInput { problem: "\"{text}\" isn't a time like 1:02:03.456" }
 }
 
@@ -33,8 +40,53 @@ pub spec fn is_written_as(period: Period, start: Str, end: Str) -> Bool {
   times.parse_time(start) == period.start and times.parse_time(end) == period.end
 }
 
+// ## Standard input
+
+const byte_order_mark = "\u{feff}"
+
+// Passes on each line that isn't empty, with its number. A pipe ends in the same way whether its
+// writer finished or died, so a line only counts as whole if it has its ending.
+fn each_input_line(handle: fn([u8], Int) fails BadInput) {
+  var input = streams.LineReader.new(system.no_limit)
+  while next_line(edit input) {
+    if not input.line_with_ending().ends_with("\n") {
+      fail bad_line(
+        input.number,
+        "its line ending is missing, so the input may have been cut short",
+      )
+    }
+
+    unmarked = if input.number == 1 { input.line().strip_prefix(byte_order_mark) } else { none }
+    line = unmarked else input.line()
+    if line.is_empty() { continue }
+    handle(line, input.number) catch e { fail bad_line(input.number, e.problem) }
+  }
+}
+
+fn next_line(edit input: streams.LineReader) -> Bool {
+  input.next(() => io.read_stdin_chunk()) catch streams.LineTooLong(_) {
+    panic("a line may have any length")
+  }
+}
+
+fn bad_line(number: Int, problem: Str) -> BadInput {
+  BadInput { problem: "line {number}: {problem}" }
+}
+
+pub fn read_cues() -> List<NewCue> {
+  var cues = List<NewCue>()
+  each_input_line((line, _) => cues.push(read_cue(line)))
+  cues
+}
+
+pub fn read_edit_list() -> EditList {
+  var stretches = List<Stretch>()
+  each_input_line((line, number) => stretches.push(read_stretch(line, number)))
+  EditList.of(stretches) catch e { fail BadInput { problem: explain(e) } }
+}
+
 // Reads START, END and TEXT, which is what `put_cue` writes after the id.
-pub fn read_cue(line: [u8]) -> NewCue {
+fn read_cue(line: [u8]) -> NewCue {
   claim if succeeds {
     line.utf8() is some(text)
       and text.split('\t').list() is [start, end, _]
@@ -48,16 +100,12 @@ pub fn read_cue(line: [u8]) -> NewCue {
 }
 
 // Reads FROM, TO and AT.
-pub fn read_stretch(line: [u8], line_number: Int) -> Stretch {
+fn read_stretch(line: [u8], line_number: Int) -> Stretch {
   text = line.utf8() else fail BadInput { problem: "it isn't UTF-8" }
   [from, to, at] = text.split('\t').list()
     else fail BadInput { problem: "expected FROM, TO and AT, with tabs between them" }
   source = read_range(from, to)
   Stretch { source, at: read_time(at), is_endless: to == "end", line: line_number }
-}
-
-pub fn as_edit_list(take stretches: List<Stretch>) -> EditList {
-  EditList.of(stretches) catch e { fail BadInput { problem: explain(e) } }
 }
 
 fn explain(problem: BadList) -> Text {
@@ -68,16 +116,60 @@ fn explain(problem: BadList) -> Text {
   }
 }
 
-pub fn format(cues: [FoundCue]) -> Text {
+// ## Answers
+
+pub fn format_status(status: Status) -> Text {
+  cues = counted(status.cue_count, "cue")
+  "revision {status.revision}: {cues} in {counted(status.page_count, "page")}\n"
+}
+
+pub fn format_acknowledgment(done: Acknowledgment) -> Text {
+  pages = counted(done.receipt.pages_written, "page")
+  "revision {done.receipt.revision}: {describe(done.effect)}, wrote {pages}\n"
+}
+
+fn describe(effect: Effect) -> Text {
+  match effect {
+    :added(_, 0) => "added 0 cues"
+    :added(id, 1) => "added cue {id}"
+    :added(id, count) => "added cues {id} to {id + count - 1}"
+    :removed(id) => "removed cue {id}"
+    :moved(count) => "moved {counted(count, "cue")}"
+    :recut(counts) => {
+      "kept {counted(counts.kept, "cue")}, trimmed {counts.trimmed}, removed {counts.removed}"
+    }
+  }
+}
+
+// There are no commas in the number, since programs read these lines too.
+fn counted(count: Int, noun: Str) -> Text {
+  if count == 1 { "1 {noun}" } else { "{count} {noun}s" }
+}
+
+pub fn format_preview(preview: Preview) -> Text {
+  Counts { kept, trimmed, removed } = preview.counts
+  var out = "revision {preview.revision}: "
+  out.add("would keep {counted(kept, "cue")}, trim {trimmed}, remove {removed}\n")
+  for (loss, cue) in preview.losses {
+    out.add("{loss.name}\t")
+    put_cue(edit out, cue)
+  }
+
+  out
+}
+
+pub fn format_cues(cues: [FoundCue]) -> Text {
   var out = ""
   for cue in cues { put_cue(edit out, cue) }
   out
 }
 
-pub fn put_cue(edit out: Text, cue: FoundCue) {
+fn put_cue(edit out: Text, cue: FoundCue) {
   (start, end) = (times.format_time(cue.period.start), times.format_time(cue.period.end))
   out.add("{cue.id}\t{start}\t{end}\t{escaped(cue.text)}\n")
 }
+
+// ## Escapes
 
 fn escaped(text: Str) -> Text {
   text.replace("\\", `\\`).replace("\n", `\n`).replace("\r", `\r`).replace("\t", `\t`)

@@ -1,15 +1,13 @@
-// The command that drives the storage engine.
+// The command that drives the storage engine: its options, and its exit codes.
 import cli
 import io
-import streams
 import system
 import unix { Stderr }
-import ./edits { EditList, Stretch }
+import ./edits { EditList }
 import ./fields { Damaged }
 import ./index { Acknowledgment, NewCue, Request, WrongRevision }
 import ./lines { BadInput }
 import ./pager { InDoubt }
-import ./plans { Counts }
 import ./spans { CueId }
 import ./subrip
 import ./times { OutOfTime }
@@ -22,7 +20,7 @@ claim before acknowledge(_) { pager.Transaction.commit returned _ }
 claim never uses Stdout except [io.with_stdout, io.write_stdout, report_usage, cli.read]
 
 // Input is only read by the function that notices if it's cut short.
-claim never uses Stdin except [each_input_line]
+claim never uses Stdin except [lines.each_input_line]
 
 // The file is only used under its lock, and only changed by whoever has that to itself.
 claim before io.File.read_exact(_, _, _) { io.File.lock returned _ }
@@ -65,6 +63,7 @@ data Condition {
   if_revision: Size?,  // refuse unless the index is at this revision, so that a retry is safe
 }
 
+// This has an `if_revision` of its own, and not a Condition, because its help reads differently.
 data RecutOptions {
   dry_run: Bool,       // change nothing, and list the cues that would be trimmed or removed
   if_revision: Size?,  // refuse unless the index is at this revision, such as a dry run's
@@ -116,28 +115,24 @@ fn run(path: Path, command: Command) {
     :init => index.create(path)
     :add(start, end, text, condition) => {
       cue = NewCue { period: lines.read_cue_period(start, end), text: as_typed(text) }
-      change(path, :add([cue]), condition)
+      change(path, :add([cue]), condition.if_revision)
     }
-    :import(condition) => change(path, :add(read_cues()), condition)
-    :remove(id, condition) => change(path, :remove(id), condition)
+    :import(condition) => change(path, :add(lines.read_cues()), condition.if_revision)
+    :remove(id, condition) => change(path, :remove(id), condition.if_revision)
     :shift(from, to, offset, condition) => {
-      change(path, :shift(lines.read_range(from, to), lines.read_offset(offset)), condition)
+      request = Request.shift(lines.read_range(from, to), lines.read_offset(offset))
+      change(path, request, condition.if_revision)
     }
-    :recut(RecutOptions { dry_run: true, if_revision }) => {
-      print_preview(index.preview(path, read_edit_list(), if_revision))
-    }
-    :recut(RecutOptions { dry_run: false, if_revision }) => {
-      change(path, :recut(read_edit_list()), Condition { if_revision })
-    }
+    :recut(options) => recut(path, lines.read_edit_list(), options)
     :query(from, to, options) => query(path, lines.read_range(from, to), options)
-    :status => print_status(index.status(path))
+    :status => show(lines.format_status(index.status(path)))
     :check => check(path)
   }
 }
 
 fn check(path: Path) {
   status = index.check(path)
-  print_status(status)
+  show(lines.format_status(status))
   if status.has_damaged_header {
     warn("{path}: one copy of the header is damaged, and the next change will mend it")
   }
@@ -150,58 +145,11 @@ fn warn(message: Str) {
   }
 }
 
-fn print_status(status: index.Status) {
-  cues = counted(status.cue_count, "cue")
-  pages = counted(status.page_count, "page")
-  io.with_stdout(print => print("revision {status.revision}: {cues} in {pages}\n"))
-}
+fn show(answer: Str) { io.with_stdout(print => print(answer)) }
 
 fn as_typed(argument: cli.AnyText) -> Text {
   system.raw_name_bytes(argument.text()).into_text()
     else fail BadInput { problem: "the text isn't UTF-8" }
-}
-
-const byte_order_mark = "\u{feff}"
-
-// Passes on each line that isn't empty, with its number. A pipe ends in the same way whether its
-// writer finished or died, so a line only counts as whole if it has its ending.
-fn each_input_line(handle: fn([u8], Int) fails BadInput) {
-  var input = streams.LineReader.new(system.no_limit)
-  while next_line(edit input) {
-    if not input.line_with_ending().ends_with("\n") {
-      fail bad_line(
-        input.number,
-        "its line ending is missing, so the input may have been cut short",
-      )
-    }
-
-    unmarked = if input.number == 1 { input.line().strip_prefix(byte_order_mark) } else { none }
-    line = unmarked else input.line()
-    if line.is_empty() { continue }
-    handle(line, input.number) catch e { fail bad_line(input.number, e.problem) }
-  }
-}
-
-fn next_line(edit input: streams.LineReader) -> Bool {
-  input.next(() => io.read_stdin_chunk()) catch streams.LineTooLong(_) {
-    panic("a line may have any length")
-  }
-}
-
-fn bad_line(number: Int, problem: Str) -> BadInput {
-  BadInput { problem: "line {number}: {problem}" }
-}
-
-fn read_cues() -> List<NewCue> {
-  var cues = List<NewCue>()
-  each_input_line((line, _) => cues.push(lines.read_cue(line)))
-  cues
-}
-
-fn read_edit_list() -> EditList {
-  var stretches = List<Stretch>()
-  each_input_line((line, number) => stretches.push(lines.read_stretch(line, number)))
-  lines.as_edit_list(stretches)
 }
 
 // The file is unlocked before anything is printed, so a slow reader holds nobody up.
@@ -217,50 +165,25 @@ fn query(path: Path, period: times.Period, options: QueryOptions) {
   }
 
   cues = index.query(path, period)
-  out = if options.srt { subrip.format(cues) } else { lines.format(cues) }
-  io.with_stdout(print => print(out))
+  show(if options.srt { subrip.format(cues) } else { lines.format_cues(cues) })
 }
 
-fn print_preview(preview: index.Preview) {
-  Counts { kept, trimmed, removed } = preview.counts
-  var out = "revision {preview.revision}: "
-  out.add("would keep {counted(kept, "cue")}, trim {trimmed}, remove {removed}\n")
-  for (loss, cue) in preview.losses {
-    out.add("{loss.name}\t")
-    lines.put_cue(edit out, cue)
+fn recut(path: Path, take list: EditList, options: RecutOptions) {
+  if options.dry_run {
+    show(lines.format_preview(index.preview(path, list, options.if_revision)))
+  } else {
+    change(path, :recut(list), options.if_revision)
   }
-
-  io.with_stdout(print => print(out))
 }
 
-fn change(path: Path, take request: Request, condition: Condition) {
-  acknowledge(index.apply(path, request, condition.if_revision))
+fn change(path: Path, take request: Request, if_revision: Size?) {
+  acknowledge(index.apply(path, request, if_revision))
 }
 
 fn acknowledge(done: Acknowledgment) {
-  revision = done.receipt.revision
-  pages = counted(done.receipt.pages_written, "page")
-  io.write_stdout("revision {revision}: {describe(done.effect)}, wrote {pages}\n") catch cause {
-    fail LostAcknowledgment { revision, cause }
+  io.write_stdout(lines.format_acknowledgment(done)) catch cause {
+    fail LostAcknowledgment { revision: done.receipt.revision, cause }
   }
-}
-
-fn describe(effect: index.Effect) -> Text {
-  match effect {
-    :added(_, 0) => "added 0 cues"
-    :added(id, 1) => "added cue {id}"
-    :added(id, count) => "added cues {id} to {id + count - 1}"
-    :removed(id) => "removed cue {id}"
-    :moved(count) => "moved {counted(count, "cue")}"
-    :recut(counts) => {
-      "kept {counted(counts.kept, "cue")}, trimmed {counts.trimmed}, removed {counts.removed}"
-    }
-  }
-}
-
-// There are no commas in the number, since programs read these lines too.
-fn counted(count: Int, noun: Str) -> Text {
-  if count == 1 { "1 {noun}" } else { "{count} {noun}s" }
 }
 
 fn report(exit: Exit, message: Str) -> u8 {
