@@ -580,7 +580,7 @@ const header_warning =
 
 test "a check warns of a damaged copy of the header, until any change mends it" with scenarios {
   with_three_cues(() => {
-    flip_bit(each(places.header_bytes))
+    flip_bit(each(places.headers) + places.revision_byte)
     before = film_bytes()
     usual = output_of("film status")
     _ = output_of("film query 0 end")
@@ -630,7 +630,7 @@ test "a check passes in silence just when both copies are whole" (fates: [Fate; 
 test "a check that finds other damage doesn't say that a change will mend it" with scenarios {
   with_empty_film(() => {
     _ = output_of("film add 1 2 a")
-    flip_bit(each(places.header_bytes))
+    flip_bit(each(places.headers) + places.revision_byte)
     flip_bit(places.first_page)
     expect run_command("film check") == failure(3, "film is damaged: page 1 has a bad checksum")
   })

@@ -3,6 +3,7 @@ import file_details
 import system { FakeDisk }
 import tasks
 import ./fields { Damaged }
+import ./places
 
 with Fs, Disk, FileInfo, FileControl = FakeDisk.new()
 
@@ -65,7 +66,7 @@ test "an existing file is never replaced" {
 
 test "a new file has both copies of the header" {
   create("file", 4096, [])
-  flip_bit(each(HeaderCopy.all).offset + 20)
+  flip_bit(each(HeaderCopy.all).offset + places.revision_byte)
   expect load() == ""
 }
 

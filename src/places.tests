@@ -11,5 +11,5 @@ pub const block_size = 4096
 
 pub const headers: List<Int> = [primary_header, mirror_header]
 
-// A byte of the revision's number in each copy. Changing it breaks that copy's checksum.
-pub const header_bytes: List<Int> = [primary_header + 20, mirror_header + 20]
+// Where a header has its revision. Changing that byte breaks the copy's checksum.
+pub const revision_byte = 20

@@ -3,6 +3,7 @@ import file_details
 import system { FakeDisk }
 import tasks
 import ./fields { Damaged }
+import ./places
 
 with Fs, Disk, FileInfo, FileControl = FakeDisk.new()
 
@@ -10,7 +11,7 @@ fn make_read_only() { file_details.chmod("file", 0o444) }
 
 test "either copy of the header is enough, and the next change mends the other" {
   start_with("one")
-  flip_bit(each(HeaderCopy.all).offset + 20)
+  flip_bit(each(HeaderCopy.all).offset + places.revision_byte)
   expect load() == "one"
 
   save("two")
@@ -35,7 +36,7 @@ test "if the copies have the same revision but differ, the primary is used" {
   expect load() == "one"
 
   _ = begin("file")
-  flip_bit(HeaderCopy.primary.offset + 20)
+  flip_bit(HeaderCopy.primary.offset + places.revision_byte)
   expect load() == "one"
 }
 
@@ -116,7 +117,7 @@ test "once a killed change has been shown, either copy of the header is enough t
   save_until_primary("two")
   expect load() == "two"
   Disk.restart(each(0..10))
-  flip_bit(each(HeaderCopy.all).offset + 20)
+  flip_bit(each(HeaderCopy.all).offset + places.revision_byte)
   expect load() == "two"
 }
 
@@ -127,7 +128,7 @@ test "a disk that has no sync can be read, even if the copies of the header diff
     0 => save_until_primary("two")
     place => {
       save("two")
-      flip_bit(HeaderCopy.all[place - 1].offset + 20)
+      flip_bit(HeaderCopy.all[place - 1].offset + places.revision_byte)
     }
   }
 
@@ -170,7 +171,7 @@ test "a file whose end is missing is never changed" {
 
 test "a kill and a power cut after a torn primary don't cost the other copy too" {
   start_with("one")
-  flip_bit(HeaderCopy.primary.offset + 20)
+  flip_bit(HeaderCopy.primary.offset + places.revision_byte)
   Disk.snapshot_at = each(0..4)
   save("two")
 
@@ -185,7 +186,7 @@ test "a kill and a power cut after a torn primary don't cost the other copy too"
 
 test "a power cut leaves a whole header, even if the mirror was damaged and there was a tail" {
   start_with("one")
-  flip_bit(HeaderCopy.mirror.offset + 20)
+  flip_bit(HeaderCopy.mirror.offset + places.revision_byte)
   Fs.files["file"].extend("left over")
   io.sync("file")
   Disk.garbles_torn_writes = true
