@@ -31,6 +31,22 @@ test "all else in a text passes through" {
   expect with_text(text) == "{heading}{text}\n\n"
 }
 
+// ## What players make of it
+
+// A period, and the numbers that pick the parts of a text.
+type Drawn = (Period, List<u8>)
+
+fn cues_from(drawn: [Drawn], parts: [Text]) -> List<FoundCue> {
+  drawn.map(((period, picks)) => {
+    FoundCue { id: 7, period, text: picks.map(n => parts[n % parts.size]).join("") }
+  })
+}
+
+fn period_in(line: Str) -> Period? {
+  (start, end) = line.cut_text(" --> ")
+  times.period(try times.parse_time(start), try times.parse_time(try end))
+}
+
 // Reads as a player does, ending a block at any blank line.
 fn blocks_in(file: Str) -> List<List<Text>> {
   var blocks = List<List<Text>>(), is_in_block = false
@@ -50,13 +66,8 @@ fn blocks_in(file: Str) -> List<List<Text>> {
 
 const awkward_parts: List<Text> = ["\n", "\r", " ", "\t", "é", "\\", "\n\n{heading}"]
 
-test "a player finds each cue's times and words, and no other cue" (
-  drawn: List<(Period, List<u8>)>,
-) {
-  cues = drawn.map(((period, picks)) => {
-    FoundCue { id: 7, period, text: picks.map(n => awkward_parts[n % awkward_parts.size]).join("") }
-  })
-
+test "a player finds each cue's times and words, and no other cue" (drawn: List<Drawn>) {
+  cues = cues_from(drawn, awkward_parts)
   file = format(cues)
   expect not file.has('\r')
 
@@ -65,9 +76,7 @@ test "a player finds each cue's times and words, and no other cue" (
   for at, cue in cues {
     lines = blocks[at]
     expect lines[0] == "{at + 1}"
-    expect lines[1].cut_text(" --> ") is (start, some(end))
-      and times.parse_time(start) == cue.period.start
-      and times.parse_time(end) == cue.period.end
+    expect period_in(lines[1]) == cue.period
 
     // Each arrow in these texts is in a line of times.
     shown = lines[2..].join("\n")
@@ -90,19 +99,12 @@ const forging_parts: List<Text> = [
 ]
 
 // The most lenient player starts a cue at any line that has an arrow and a digit.
-test "the only lines of times are the cues' own" (drawn: List<(Period, List<u8>)>) {
-  cues = drawn.map(((period, picks)) => {
-    FoundCue { id: 7, period, text: picks.map(n => forging_parts[n % forging_parts.size]).join("") }
-  })
-
+test "the only lines of times are the cues' own" (drawn: List<Drawn>) {
+  cues = cues_from(drawn, forging_parts)
   found = format(cues).lines().filter(line => {
     line.contains("-->") and "0123456789".bytes.any(digit => line.bytes.has(digit))
   })
 
   expect found.size == cues.size
-  for at, cue in cues {
-    expect found[at].cut_text(" --> ") is (start, some(end))
-      and times.parse_time(start) == cue.period.start
-      and times.parse_time(end) == cue.period.end
-  }
+  for at, cue in cues { expect period_in(found[at]) == cue.period }
 }
