@@ -1,6 +1,5 @@
 #!/usr/bin/env python3
 """Kills the built program during real shifts and recuts, and has several editors shift at once."""
-import os
 import random
 import shutil
 import subprocess
@@ -8,17 +7,7 @@ import time
 from concurrent.futures import ThreadPoolExecutor
 from pathlib import Path
 
-PROGRAM = os.environ["PROGRAM"]
-
-
-def run(*arguments, stdin=b""):
-    return subprocess.run([PROGRAM, *arguments], input=stdin, capture_output=True)
-
-
-def output_of(*arguments, stdin=b""):
-    result = run(*arguments, stdin=stdin)
-    assert result.returncode == 0, result
-    return result.stdout
+from program import PROGRAM, output_of, run
 
 
 def cues(file):
@@ -27,12 +16,12 @@ def cues(file):
 
 
 output_of("original", "init")
-output_of("original", "import", stdin=b"".join(b"%d\t%d\tcue\n" % (n, n + 1) for n in range(50_000)))
+output_of("original", "import", stdin="".join("%d\t%d\tcue\n" % (n, n + 1) for n in range(50_000)))
 output_of("original", "shift", "0", "end", "1")
 before = cues("original")
 
 
-def kill_partway(*arguments, stdin=b""):
+def kill_partway(*arguments, stdin=""):
     change = ["film", *arguments, "--if-revision", "2"]
     shutil.copy("original", "film")
     began = time.monotonic()
@@ -41,7 +30,7 @@ def kill_partway(*arguments, stdin=b""):
     after = cues("film")
     assert after != before
 
-    Path("input").write_bytes(stdin)
+    Path("input").write_text(stdin)
     unmoved = 0
     for _ in range(40):
         shutil.copy("original", "film")
@@ -62,11 +51,11 @@ def kill_partway(*arguments, stdin=b""):
 # These take long enough to be killed partway. The shift interleaves the film's two halves, and the
 # recut puts most of its scenes in reverse order.
 kill_partway("shift", "25000", "end", "-24998.5")
-scenes = [b"%d\t%d.5\t%d\n" % (n, n + 90, 50_000 - n) for n in range(0, 50_000, 100)]
-kill_partway("recut", stdin=b"".join(scenes))
+scenes = ["%d\t%d.5\t%d\n" % (n, n + 90, 50_000 - n) for n in range(0, 50_000, 100)]
+kill_partway("recut", stdin="".join(scenes))
 
 output_of("shared", "init")
 output_of("shared", "add", "0", "1", "cue")
 with ThreadPoolExecutor(8) as editors:
     list(editors.map(lambda _: output_of("shared", "shift", "0", "end", "1"), range(50)))
-assert cues("shared") == b"1\t00:00:50.000\t00:00:51.000\tcue\n"
+assert cues("shared") == "1\t00:00:50.000\t00:00:51.000\tcue\n"

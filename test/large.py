@@ -1,26 +1,12 @@
 #!/usr/bin/env python3
 """Runs a million cues through each command of the built program, and compares with a plain list."""
 import os
-import re
-import subprocess
-import time
+
+from program import clock, pages_written, timed
 
 COUNT = 1_000_000
 GAP = 3000  # milliseconds from one cue's start to the next
 FIRST = COUNT * GAP  # leaves room to move every cue earlier
-
-
-def run(*arguments, stdin=""):
-    began = time.monotonic()
-    command = [os.environ["PROGRAM"], "film", *map(str, arguments)]
-    output = subprocess.run(command, input=stdin, stdout=subprocess.PIPE, text=True, check=True)
-    summary = output.stdout.partition("\n")[0]
-    print(f"{time.monotonic() - began:6.3f} s  {arguments[0]}: {summary}")
-    return output.stdout
-
-
-def clock(ms):
-    return f"{ms // 3_600_000:02}:{ms // 60_000 % 60:02}:{ms // 1000 % 60:02}.{ms % 1000:03}"
 
 
 def line(cue_id, start):
@@ -36,17 +22,16 @@ def shift(low, high, offset, max_pages):
     selected = [cue_id for cue_id, start in starts.items() if low <= start < high]
     for cue_id in selected:
         starts[cue_id] += offset
-    reply = run("shift", clock(low), clock(high), "-" * (offset < 0) + clock(abs(offset)))
-    moved, pages = map(int, re.search(r"moved (\d+) cues, wrote (\d+)", reply).groups())
-    assert moved == len(selected) and pages <= max_pages, reply
+    reply = timed("film", "shift", clock(low), clock(high), "-" * (offset < 0) + clock(abs(offset)))
+    assert f"moved {len(selected)} cues," in reply and pages_written(reply) <= max_pages, reply
 
 
 def query(low, high):
     found = sorted((start, cue_id) for cue_id, start in starts.items() if low - 2000 < start < high)
     expected = "".join(f"{cue_id}\t{line(cue_id, start)}" for start, cue_id in found)
-    assert run("query", clock(low), clock(high)) == expected
+    assert timed("film", "query", clock(low), clock(high)) == expected
     expected = "".join(block(number, *cue) for number, cue in enumerate(found, 1))
-    assert run("query", clock(low), clock(high), "--srt") == expected
+    assert timed("film", "query", clock(low), clock(high), "--srt") == expected
 
 
 def start_of(percent):
@@ -54,8 +39,8 @@ def start_of(percent):
 
 
 starts = {index + 1: FIRST + index * GAP for index in range(COUNT)}
-run("init")
-run("import", stdin="".join(line(*cue) for cue in starts.items()))
+timed("film", "init")
+timed("film", "import", stdin="".join(line(*cue) for cue in starts.items()))
 
 shift(0, start_of(100), 1, max_pages=2)
 shift(start_of(10), start_of(90), 500, max_pages=12)
@@ -66,17 +51,17 @@ query(start_of(40) - 200 * GAP, start_of(40) + 200 * GAP)
 # In the worst case every moved cue lands between two others, and all their leaves are rewritten.
 shift(start_of(35), start_of(70), start_of(0) - start_of(35) + 1500, max_pages=13_000)
 
-run("remove", COUNT // 2)
+timed("film", "remove", COUNT // 2)
 del starts[COUNT // 2]
 query(0, start_of(100))
-assert f"{COUNT - 1} cues" in run("check")
+assert f"{COUNT - 1} cues" in timed("film", "check")
 
 # A recut gives every cue the same start, and leaves the ids mixed all through the tree.
 os.remove("film")
-run("init")
-run("import", stdin="".join(f"{n % 1000}\t2000\tx\n" for n in range(COUNT)))
-run("recut", stdin="1000\tend\t0\n")
+timed("film", "init")
+timed("film", "import", stdin="".join(f"{n % 1000}\t2000\tx\n" for n in range(COUNT)))
+timed("film", "recut", stdin="1000\tend\t0\n")
 for cue_id in [COUNT // 2, COUNT // 2 + 1, 1, COUNT]:
-    reply = run("remove", cue_id)
-    assert int(re.search(r"wrote (\d+)", reply)[1]) <= 30, reply
-assert f"{COUNT - 4} cues" in run("check")
+    reply = timed("film", "remove", cue_id)
+    assert pages_written(reply) <= 30, reply
+assert f"{COUNT - 4} cues" in timed("film", "check")

@@ -1,29 +1,14 @@
 #!/usr/bin/env python3
 """Recuts a million cues with the built program, and compares with a plain list."""
-import os
 import random
-import re
 import shutil
-import subprocess
-import time
+
+from program import clock, pages_written, timed
 
 COUNT = 1_000_000
 GAP = 3000  # milliseconds from one cue's start to the next
 LENGTH = 2000
 TEXT = "This is what somebody says in a cue."
-
-
-def run(*arguments, stdin=""):
-    began = time.monotonic()
-    command = [os.environ["PROGRAM"], *arguments]
-    output = subprocess.run(command, input=stdin, stdout=subprocess.PIPE, text=True, check=True)
-    summary = output.stdout.partition("\n")[0]
-    print(f"{time.monotonic() - began:6.3f} s  {arguments[1]}: {summary}")
-    return output.stdout
-
-
-def clock(ms):
-    return "%02d:%02d:%02d.%03d" % (ms // 3_600_000, ms // 60_000 % 60, ms // 1000 % 60, ms % 1000)
 
 
 def line(start, end):
@@ -60,18 +45,18 @@ def recut(shot_length, shots, max_pages):
 
     shutil.copy("original", "film")
     summary = "revision 1: would keep %d cues, trim %d, remove %d\n" % counts
-    assert run("film", "recut", "--dry-run", stdin=edits) == summary + "".join(losses)
+    assert timed("film", "recut", "--dry-run", stdin=edits) == summary + "".join(losses)
 
-    reply = run("film", "recut", stdin=edits)
+    reply = timed("film", "recut", stdin=edits)
     assert reply.startswith("revision 2: kept %d cues, trimmed %d, removed %d," % counts), reply
-    assert int(re.search(r"wrote (\d+)", reply)[1]) <= max_pages, reply
+    assert pages_written(reply) <= max_pages, reply
     listing = "".join(f"{cue_id}\t{line(start, end)}" for start, cue_id, end in kept)
-    assert run("film", "query", "0", "end") == listing
-    assert f"{len(kept)} cues" in run("film", "check")
+    assert timed("film", "query", "0", "end") == listing
+    assert f"{len(kept)} cues" in timed("film", "check")
 
 
-run("original", "init")
-run("original", "import", stdin="".join(line(n * GAP, n * GAP + LENGTH) for n in range(COUNT)))
+timed("original", "init")
+timed("original", "import", stdin="".join(line(n * GAP, n * GAP + LENGTH) for n in range(COUNT)))
 
 half = COUNT * GAP // 2 + 500  # This cuts through a cue.
 recut(half, [1, 0], max_pages=20)

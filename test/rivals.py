@@ -1,36 +1,31 @@
 #!/usr/bin/env python3
 """Runs long queries through the built program while other editors keep shifting."""
-import os
-import subprocess
 import threading
 from concurrent.futures import ThreadPoolExecutor
+
+from program import clock, output_of
 
 COUNT = 50_000
 MOVED = 500  # The editors move the last cues, whose pages a query reads last.
 MAX_SHIFTS = 2000  # for each editor
 
 
-def output_of(*arguments, stdin=""):
-    command = [os.environ["PROGRAM"], "film", *map(str, arguments)]
-    return subprocess.run(command, input=stdin, stdout=subprocess.PIPE, text=True, check=True).stdout
-
-
-def clock(seconds):
-    return f"{seconds // 3600:02}:{seconds // 60 % 60:02}:{seconds % 60:02}.000"
+def line(cue_id, seconds):
+    return f"{cue_id}\t{clock(seconds * 1000)}\t{clock((seconds + 1) * 1000)}\tcue\n"
 
 
 def listing(indexes, offset):
-    return "".join(f"{n + 1}\t{clock(n + offset)}\t{clock(n + offset + 1)}\tcue\n" for n in indexes)
+    return "".join(line(n + 1, n + offset) for n in indexes)
 
 
 def shifts_so_far():
-    return int(output_of("status").split(":")[0].removeprefix("revision ")) - 1
+    return int(output_of("film", "status").split(":")[0].removeprefix("revision ")) - 1
 
 
 def edit():
     acknowledged = 0
     while acknowledged < MAX_SHIFTS and not queries_are_done.is_set():
-        assert f"moved {MOVED} cues" in output_of("shift", COUNT - MOVED, "end", 1)
+        assert f"moved {MOVED} cues" in output_of("film", "shift", COUNT - MOVED, "end", 1)
         acknowledged += 1
     return acknowledged
 
@@ -38,7 +33,7 @@ def edit():
 def query(_):
     """The answer has to be that of one revision, from while the query ran."""
     fewest = shifts_so_far()
-    answer = output_of("query", 0, "end")
+    answer = output_of("film", "query", 0, "end")
     most = shifts_so_far()
     assert answer.startswith(unmoved)
     moved = answer.removeprefix(unmoved)
@@ -46,8 +41,8 @@ def query(_):
 
 
 unmoved = listing(range(COUNT - MOVED), 0)
-output_of("init")
-output_of("import", stdin="".join(f"{n}\t{n + 1}\tcue\n" for n in range(COUNT)))
+output_of("film", "init")
+output_of("film", "import", stdin="".join(f"{n}\t{n + 1}\tcue\n" for n in range(COUNT)))
 
 queries_are_done = threading.Event()
 with ThreadPoolExecutor(4) as pool:
@@ -58,6 +53,6 @@ with ThreadPoolExecutor(4) as pool:
         queries_are_done.set()
     total = sum(editor.result() for editor in editors)
 
-assert output_of("query", 0, "end") == unmoved + listing(range(COUNT - MOVED, COUNT), total)
-output_of("check")
+assert output_of("film", "query", 0, "end") == unmoved + listing(range(COUNT - MOVED, COUNT), total)
+output_of("film", "check")
 print(f"60 queries ran beside {total} shifts")

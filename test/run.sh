@@ -39,7 +39,7 @@ for name in link /proc/self/fd/7; do
   fi
 done
 
-# The warning about a damaged header gives FILE as it was typed.
+# The warning about a damaged header gives FILE as it was typed. Byte 4,116 is in the mirror.
 name=$(printf './films//caf\351 "2"')
 expect_exit 0 "$name" init
 printf x | dd of="$name" bs=1 seek=4116 conv=notrunc 2> err

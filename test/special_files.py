@@ -3,22 +3,22 @@
 import fcntl
 import os
 import socket
-import subprocess
+
+from program import run
 
 READS = ["query 0 end", "query 0 end --srt", "status", "check", "recut --dry-run"]
 CHANGES = ["add 1 2 x", "import", "remove 1", "shift 0 end 1", "recut"]
 
 
-def run(file, command):
-    arguments = [os.environ["PROGRAM"], file, *command.split()]
+def outcome(file, command):
     stdin = "0\tend\t1\n" if command.startswith("recut") else ""
-    result = subprocess.run(arguments, input=stdin, capture_output=True, text=True, timeout=30)
+    result = run(file, *command.split(), stdin=stdin, timeout=30)
     return result.returncode, result.stdout, result.stderr
 
 
 def expect_refused(file, command):
     message = f"cuetree: {file}: it's a pipe, a socket or a device that can't be used here\n"
-    result = run(file, command)
+    result = outcome(file, command)
     assert result == (3, "", message), (command, result)
 
 
@@ -36,9 +36,9 @@ for file in [terminal, "pipe", "link-to-pipe", "held-pipe", "socket", os.devnull
     for command in CHANGES + READS:
         expect_refused(file, command)
 
-assert run("film", "init")[0] == 0 and run("film", "add 1 2 x")[0] == 0
-answers = [run("film", command)[1] for command in READS]
+assert outcome("film", "init")[0] == 0 and outcome("film", "add 1 2 x")[0] == 0
+answers = [outcome("film", command)[1] for command in READS]
 os.symlink("film", "link")
 os.chmod("film", 0o444)
 for file in ["film", "link"]:
-    assert [run(file, command) for command in READS] == [(0, answer, "") for answer in answers]
+    assert [outcome(file, command) for command in READS] == [(0, answer, "") for answer in answers]
