@@ -1,10 +1,9 @@
 #!/usr/bin/env python3
-"""Kills the built program during real shifts and recuts, and has several editors shift at once."""
+"""Kills the built program during real shifts and recuts."""
 import random
 import shutil
 import subprocess
 import time
-from concurrent.futures import ThreadPoolExecutor
 from pathlib import Path
 
 from program import PROGRAM, output_of, run
@@ -53,9 +52,3 @@ def kill_partway(*arguments, stdin=""):
 kill_partway("shift", "25000", "end", "-24998.5")
 scenes = ["%d\t%d.5\t%d\n" % (n, n + 90, 50_000 - n) for n in range(0, 50_000, 100)]
 kill_partway("recut", stdin="".join(scenes))
-
-output_of("shared", "init")
-output_of("shared", "add", "0", "1", "cue")
-with ThreadPoolExecutor(8) as editors:
-    list(editors.map(lambda _: output_of("shared", "shift", "0", "end", "1"), range(50)))
-assert cues("shared") == "1\t00:00:50.000\t00:00:51.000\tcue\n"

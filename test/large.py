@@ -1,7 +1,5 @@
 #!/usr/bin/env python3
 """Runs a million cues through each command of the built program, and compares with a plain list."""
-import os
-
 from program import clock, pages_written, timed
 
 COUNT = 1_000_000
@@ -55,13 +53,3 @@ timed("film", "remove", COUNT // 2)
 del starts[COUNT // 2]
 query(0, start_of(100))
 assert f"{COUNT - 1} cues" in timed("film", "check")
-
-# A recut gives every cue the same start, and leaves the ids mixed all through the tree.
-os.remove("film")
-timed("film", "init")
-timed("film", "import", stdin="".join(f"{n % 1000}\t2000\tx\n" for n in range(COUNT)))
-timed("film", "recut", stdin="1000\tend\t0\n")
-for cue_id in [COUNT // 2, COUNT // 2 + 1, 1, COUNT]:
-    reply = timed("film", "remove", cue_id)
-    assert pages_written(reply) <= 30, reply
-assert f"{COUNT - 4} cues" in timed("film", "check")

@@ -1,5 +1,5 @@
 #!/usr/bin/env python3
-"""Runs long queries through the built program while other editors keep shifting."""
+"""Has several editors shift at once with the built program, alone and beside long queries."""
 import threading
 from concurrent.futures import ThreadPoolExecutor
 
@@ -40,6 +40,15 @@ def query(_):
     assert any(moved == listing(range(COUNT - MOVED, COUNT), n) for n in range(fewest, most + 1))
 
 
+# Eight editors shift one cue 50 times between them, and no shift is lost or made twice.
+output_of("shared", "init")
+output_of("shared", "add", 0, 1, "cue")
+with ThreadPoolExecutor(8) as pool:
+    list(pool.map(lambda _: output_of("shared", "shift", 0, "end", 1), range(50)))
+output_of("shared", "check")
+assert output_of("shared", "query", 0, "end") == "1\t00:00:50.000\t00:00:51.000\tcue\n"
+
+# Two editors keep shifting for as long as the queries last.
 unmoved = listing(range(COUNT - MOVED), 0)
 output_of("film", "init")
 output_of("film", "import", stdin="".join(f"{n}\t{n + 1}\tcue\n" for n in range(COUNT)))
