@@ -253,11 +253,6 @@ pub proof fn branch_uses_its_page(branch: pieces.Branch, children: [Piece]) {
       pages.uses(:branch(branch), number)
         == Int(branch.page.number == number) + pages.uses_in(children, number)
     }
-  } by {
-    stored = pages.pieces(branch.page)
-    if pieces.are_moved(stored, children, branch.pending_shift) {
-      moving_keeps_pages(pages, stored, children, branch.pending_shift, number)
-    }
   }
 }
 

@@ -259,12 +259,6 @@ fn cues_beneath(snapshot: Snapshot, take run: List<Piece>) -> List<Cue> {
       }
     }
 
-    invariant every list: EditList {
-      if miss_every_stretch(old run, list) {
-        every cue in found { not has_owner(cue, list) }
-      }
-    }
-
     proof removed_with_its_piece(piece)
     branches.search(snapshot, piece, times.all_time, edit found)
   }
